@@ -1,0 +1,21 @@
+# Notes
+
+## Open questions
+- **Do the chips "fit" if they leave too little room for the typing field?** Taken as no. The field
+  always gets the width that the caller asked for, so a chip may be hidden to make room for it. A
+  caller who would rather squeeze the field can ask for a narrower one.
+- **What if a required chip is too wide for a row, even at its shortest?** It has to be hidden, and
+  SPEC.md lets that happen only after every optional chip. So they are all hidden too, even if there
+  is room for them.
+- **What if the counter can't fit, however many chips are hidden?** SPEC.md says that it always
+  fits, so there is no right layout, and the call fails. It never returns a clipped counter.
+
+## Rules that must always hold
+1. No chip is lost: each one is either visible or hidden, and the counter shows exactly how many are
+   hidden.
+2. The counter and the typing field get all the room that they need, at the end of the last row.
+3. Nothing overlaps, sticks out of its row, or lands below the rows that I allowed.
+4. I never see a counter when all my chips would fit without it, even if that takes trimming.
+5. Visible chips stay in my order.
+6. A required chip is hidden only after every optional one.
+7. The longest chips are trimmed first, and none below its shortest width.
