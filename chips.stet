@@ -18,16 +18,31 @@ pub data Placed { index: Size, slot: Slot }
 
 pub data Counter { count: Size, slot: Slot }
 
-// Both lists are in the caller's order, and `hidden` holds indexes.
-pub data Layout { visible: List<Placed>, hidden: List<Size>, counter: Counter? }
+pub data Layout {
+  visible: List<Placed>,  // These are in the caller's order.
+  hidden: List<Size>,     // These are indexes, in the same order.
+  counter: Counter?,
+  field: Slot?,  // It runs to the end of the last row.
+  row_count: Size,
+}
 
-// The counter can't fit, however many chips are hidden.
-pub data TooNarrow {}
+// There's no layout: the field is wider than a row, or the counter can't fit (beside the field, if
+// there is one) however many chips are hidden.
+pub type TooNarrow = for_field | for_counter
+
+// What follows the chips. It wraps as one item, which keeps the counter in the last row.
+type Tail { counter_width: Width?, field_width: Width? }
 
 // Wraps the chips, trims the longest if they don't fit, and hides some if they still don't.
-// `measure_counter` returns the width of the counter for a number of hidden chips.
-pub fn layout(chips: [Chip], space: Space, measure_counter: fn(Size) -> Width) -> Layout
-    fails TooNarrow {
+// `measure_counter` returns the width of the counter for a number of hidden chips. `field_width` is
+// the least that the typing field needs, or none if there's no field.
+pub fn layout(
+  chips: [Chip],
+  space: Space,
+  measure_counter: fn(Size) -> Width,
+  field_width: Width? = none,
+) -> Layout fails TooNarrow {
+  if field_width is some(width) and width > space.width { fail :for_field }
   order = keeping_order(chips, space)
 
   // Every number is tried in turn, since a larger one can have a narrower counter.
@@ -38,10 +53,11 @@ pub fn layout(chips: [Chip], space: Space, measure_counter: fn(Size) -> Width) -
       none
     }
 
-    if arrange(chips, order, shown, counter_width, space) is some(found) { return found }
+    tail = Tail { counter_width, field_width }
+    if arrange(chips, order, shown, tail, space) is some(found) { return found }
   }
 
-  fail TooNarrow {}
+  fail :for_counter
 }
 
 // Returns every chip's index, from the last one to be hidden to the first. A chip that no row can
@@ -54,22 +70,48 @@ fn keeping_order(chips: [Chip], space: Space) -> List<Size> {
 }
 
 // Lays out the first `shown` chips of the keeping order, or returns none if they don't fit.
-fn arrange(
-  chips: [Chip],
-  order: [Size],
-  shown: Size,
-  counter_width: Width?,
-  space: Space,
-) -> Layout? {
+fn arrange(chips: [Chip], order: [Size], shown: Size, tail: Tail, space: Space) -> Layout? {
   indexes = order[..shown].sorted()
-  var items = indexes.map(index => chips[index].item())
-  if counter_width is some(width) { items.push(Item { full: width, shortest: width }) }
-  slots = try rows.wrap(items, space)
-
-  Layout {
+  slots = try rows.wrap(try items_to_wrap(chips, indexes, tail, space), space)
+  var found = Layout {
     visible: List.filled_by(shown, at => Placed { index: indexes[at], slot: slots[at] }),
     hidden: order[shown..].sorted(),
-    counter: counter_width.map(_ => Counter { count: chips.size - shown, slot: slots[shown] }),
+    counter: none,
+    field: none,
+    row_count: if slots.last() is some(last) { last.row + 1 } else { 0 },
+  }
+
+  tail_slot = slots.get(shown) else return found
+  var x = Int(tail_slot.x)
+  if tail.counter_width is some(width) {
+    found.counter = Counter { count: found.hidden.size, slot: Slot { ..tail_slot, width } }
+    x += width + space.gap
+  }
+
+  if tail.field_width is not none {
+    found.field = Slot { row: tail_slot.row, x, width: space.width - x }
+  }
+
+  found
+}
+
+// Returns these chips and then the tail, or none if the tail is wider than a row.
+fn items_to_wrap(chips: [Chip], indexes: [Size], tail: Tail, space: Space) -> List<Item>? {
+  var items = indexes.map(index => chips[index].item())
+  if tail.width(space.gap) is some(width) {
+    if width > space.width { return none }
+    items.push(Item { full: width, shortest: width })
+  }
+
+  items
+}
+
+// Returns none if there's neither a counter nor a field.
+fn Tail.width(self, gap: Width) -> Int? {
+  match (@counter_width, @field_width) {
+    (some(counter), some(field)) => counter + gap + field
+    (some(width), none) | (none, some(width)) => Int(width)
+    (none, none) => none
   }
 }
 
@@ -78,5 +120,10 @@ fn Chip.item(self) -> Item {
 }
 
 TooNarrow is Shown {
-  fn text(self) -> Text { "a row is too narrow for the counter" }
+  fn text(self) -> Text {
+    match self {
+      :for_field => "a row is too narrow for the typing field"
+      :for_counter => "the last row has no room for the counter"
+    }
+  }
 }

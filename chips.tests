@@ -6,7 +6,8 @@ fn required(width: Width) -> Chip { Chip { ..rigid(width), is_required: true } }
 
 fn plus(count: Size) -> Width { "+{count}".size }
 
-// Draws each row, with a for the first chip, b for the second, and # for the counter.
+// Draws each row, with a for the first chip, b for the second, # for the counter and _ for the
+// field.
 fn Layout.picture(self) -> List<Text> {
   var lines = List<Text>()
   for placed in @visible {
@@ -14,6 +15,8 @@ fn Layout.picture(self) -> List<Text> {
   }
 
   if @counter is some(counter) { draw(edit lines, counter.slot, "#") }
+  if @field is some(field) { draw(edit lines, field, "_") }
+  expect lines.size == @row_count
   lines
 }
 
@@ -86,6 +89,46 @@ test "a required chip that no row can hold takes the optional ones with it" {
 
 test "the counter can stand alone, but is never clipped" {
   expect layout([rigid(5)], Space { width: 2 }, plus).picture() == ["##"]
-  expect layout([rigid(5)], Space { width: 1 }, plus) fails TooNarrow {}
+  expect layout([rigid(5)], Space { width: 1 }, plus) fails :for_counter
   expect layout([rigid(1)], Space { width: 1 }, plus).picture() == ["a"]
+}
+
+test "the field takes the rest of the last row" {
+  expect layout([rigid(3)], Space { width: 10, gap: 1 }, plus, 2).picture() == ["aaa ______"]
+}
+
+test "the field wraps to a spare row, and otherwise chips are trimmed for it, and then hidden" {
+  chips = [chip(4, 3), chip(5, 3)]
+  space = Space { width: 10, gap: 1 }
+  expect layout(chips, Space { ..space, max_rows: 2 }, plus, 2).picture()
+    == ["aaaa bbbbb", "__________"]
+  expect layout(chips, space, plus, 2).picture() == ["aaa bbb __"]
+  expect layout(chips, space, plus, 3).picture() == ["aaa ## ___"]
+}
+
+test "the counter follows the field to the last row, though it would fit in the row above" {
+  found = layout([rigid(6), rigid(6)], Space { width: 10, max_rows: 2, gap: 1 }, plus, 4)
+  expect found.picture() == ["aaaaaa", "## _______"]
+}
+
+test "with no chips there's only the field, or no row at all" {
+  expect layout([], Space { width: 4 }, plus, 1).picture() == ["____"]
+  expect layout([], Space { width: 4 }, plus).row_count == 0
+}
+
+test "a failure says what there's no room for" {
+  space = Space { width: 5, gap: 1 }
+  expect layout([rigid(9)], space, plus, 6) fails :for_field
+  expect layout([rigid(9)], space, plus, 3) fails :for_counter
+  expect layout([rigid(9)], space, plus, 2).picture() == ["## __"]
+  expect "{TooNarrow.for_field}" == "a row is too narrow for the typing field"
+  expect "{TooNarrow.for_counter}" == "the last row has no room for the counter"
+}
+
+test "the largest widths and row limit don't overflow" {
+  most = Size.largest()
+  space = Space { width: most, max_rows: Int.max_value(), gap: most }
+  found = layout(List.filled(300, chip(most, 0)), space, _ => most, most)
+  expect found.row_count == 301 and found.visible.all(placed => placed.slot.width == most)
+  expect layout([chip(most, 0)], Space { ..space, max_rows: 1 }, _ => most, most) fails :for_counter
 }
