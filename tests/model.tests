@@ -1,0 +1,166 @@
+// Compares the package with a slow model, which hides one chip at a time and tries every way to
+// break the rest into rows. It sees only what a user does.
+import chips { Chip, Layout, Slot, Space }
+import random
+
+// counter_widths has the counter's width for each number from 0 up.
+data Case { all: List<Chip>, space: Space, counter_widths: List<Size>, field_width: Size? }
+
+fn can_wrap(widths: [Int], rows_left: Int, space: Space) -> Bool {
+  if widths.is_empty() { return true }
+  if rows_left == 0 { return false }
+  for count in 1..=widths.size {
+    row_width = widths[..count].sum() + (count - 1) * space.gap
+    if row_width <= space.width and can_wrap(widths[count..], rows_left - 1, space) { return true }
+  }
+
+  false
+}
+
+fn least_width(chip: Chip) -> Int { min(chip.shortest_width, chip.full_width) }
+
+// Whether there's room with these chips hidden, and the others trimmed to the cap where they allow.
+fn Case.has_room(self, hidden: [Size], cap: Int) -> Bool {
+  var widths = List<Int>(), tail = List<Int>()
+  for index, chip in @all {
+    if not hidden.has(index) { widths.push(cap.clamp(least_width(chip), chip.full_width)) }
+  }
+
+  if not hidden.is_empty() { tail.push(@counter_widths[hidden.size]) }
+  if @field_width is some(width) { tail.push(width) }
+  if not tail.is_empty() { widths.push(tail.sum() + (tail.size - 1) * @space.gap) }
+  can_wrap(widths, @space.max_rows, @space)
+}
+
+fn Case.next_to_hide(self, hidden: [Size]) -> Size? {
+  for is_required in [false, true] {
+    var choices = List<Size>()
+    for index, chip in @all {
+      if chip.is_required == is_required and not hidden.has(index) { choices.push(index) }
+    }
+
+    too_wide = choices.filter(index => least_width(@all[index]) > @space.width)
+    if (too_wide.last() else choices.last()) is some(index) { return index }
+  }
+
+  none
+}
+
+// Returns none if there's no layout.
+fn Case.expected_hidden(self) -> List<Size>? {
+  var hidden = List<Size>()
+  while not @has_room(hidden, 0) { hidden.push(try @next_to_hide(hidden)) }
+  hidden.sorted()
+}
+
+fn Case.check(self) {
+  found = chips.layout(@all, @space, count => @counter_widths[count], @field_width) catch e {
+    expect @expected_hidden() is none
+    expect (e is :for_field) == (@field_width is some(width) and width > @space.width)
+    return
+  }
+
+  expect @expected_hidden() == found.hidden
+  indexes = List.filled_by(@all.size, index => Size(index))
+  expect found.visible.map(placed => placed.index) == indexes.filter(at => not found.hidden.has(at))
+  @check_positions(found)
+  @check_trimming(found)
+}
+
+fn Case.check_positions(self, found: Layout) {
+  var slots = found.visible.map(placed => placed.slot)
+  expect (found.counter is none) == found.hidden.is_empty()
+  if found.counter is some(counter) {
+    expect counter.count == found.hidden.size and counter.slot.row == found.row_count - 1
+    expect counter.slot.width == @counter_widths[counter.count]
+    slots.push(counter.slot)
+  }
+
+  expect (found.field is none) == (@field_width is none)
+  if found.field is some(field) and @field_width is some(least) {
+    expect field.width >= least and field.x + field.width == @space.width
+    slots.push(field)
+  }
+
+  var row = -1, x = 0
+  for slot in slots {
+    expect (slot.row, slot.x) == (row, x) or (slot.row, slot.x) == (row + 1, 0)
+    expect slot.x + slot.width <= @space.width
+    row = slot.row
+    x = slot.x + slot.width + @space.gap
+  }
+
+  expect found.row_count == row + 1 and found.row_count <= @space.max_rows
+}
+
+fn Case.check_trimming(self, found: Layout) {
+  for placed in found.visible {
+    chip = @all[placed.index]
+    Slot { row, width, .. } = placed.slot
+    expect least_width(chip) <= width <= chip.full_width
+    if width == min(chip.full_width, @space.width) { continue }
+
+    // This chip was trimmed, so trimming only longer ones can't have been enough, and no room is
+    // left.
+    expect not @has_room(found.hidden, width + 1)
+    expect found.row_count == @space.max_rows and @used_width(found, row) == @space.width
+    for other in found.visible {
+      if other.slot.row == row and other.slot.width > width + 1 {
+        expect other.slot.width == least_width(@all[other.index])
+      }
+    }
+  }
+}
+
+// The field only counts for the width that it asked for.
+fn Case.used_width(self, found: Layout, row: Int) -> Int {
+  if found.field is some(field) and field.row == row and @field_width is some(least) {
+    return field.x + least
+  }
+
+  var slots = found.visible.map(placed => placed.slot)
+  if found.counter is some(counter) { slots.push(counter.slot) }
+  last = slots.last_where(slot => slot.row == row) else panic("no row is empty")
+  last.x + last.width
+}
+
+// Counter widths are drawn one by one, so a larger number often has a narrower counter.
+fn random_case(edit rng: random.Rng) -> Case {
+  width = rng.below(25)
+  all = List.filled_by(rng.below(10), _ => Chip {
+    full_width: rng.below(width + 4),
+    shortest_width: rng.below(if rng.below(8) == 0 { width + 4 } else { width / 2 + 1 }),
+    is_required: rng.below(3) == 0,
+  })
+
+  Case {
+    all,
+    space: Space { width, max_rows: 1 + rng.below(4), gap: rng.below(3) },
+    counter_widths: List.filled_by(all.size + 1, _ => Size(rng.below(width + 3))),
+    field_width: if rng.below(2) == 0 { Size(rng.below(width / 2 + 2)) } else { none },
+  }
+}
+
+test "random layouts agree with the model" (seed: u64) {
+  var rng = random.new(seed)
+  for _ in 0..50 { random_case(edit rng).check() }
+}
+
+test "every small layout agrees with the model" {
+  var kinds = List<Chip>()
+  for (full_width, shortest_width) in [(0, 0), (2, 2), (5, 1), (6, 6)] {
+    for is_required in [false, true] {
+      kinds.push(Chip { full_width, shortest_width, is_required })
+    }
+  }
+
+  space = Space { width: each(0..8), max_rows: each(1, 2), gap: each(0, 1) }
+  field_width: Size? = each(none, some(1))
+  for a in kinds {
+    for b in kinds {
+      for c in kinds {
+        Case { all: [a, b, c], space, counter_widths: [9, 3, 1, 2], field_width }.check()
+      }
+    }
+  }
+}
