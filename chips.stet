@@ -45,16 +45,21 @@ pub fn layout(
   if field_width is some(width) and width > space.width { fail :for_field }
   order = keeping_order(chips, space)
 
-  // Every number is tried in turn, since a larger one can have a narrower counter.
-  for shown in reverse 0..=chips.size {
-    counter_width = if shown < chips.size {
-      some(measure_counter(chips.size - shown))
-    } else {
-      none
-    }
+  no_counter = Tail { counter_width: none, field_width }
+  if arrange(chips, order, chips.size, no_counter, space) is some(found) { return found }
+
+  // A larger number can have a narrower counter, so a binary search could miss the best layout.
+  // Instead each miss rules out what it can: `too_many` chips or more don't fit beside a counter
+  // that's at least `missed_width` wide.
+  var too_many = first_misfit(chips, order, no_counter, space), missed_width = 0
+  for shown in reverse 0..too_many {
+    counter_width = measure_counter(chips.size - shown)
+    if shown >= too_many and counter_width >= missed_width { continue }
 
     tail = Tail { counter_width, field_width }
     if arrange(chips, order, shown, tail, space) is some(found) { return found }
+    too_many = first_misfit(chips, order[..shown], tail, space)
+    missed_width = counter_width
   }
 
   fail :for_counter
@@ -67,6 +72,14 @@ fn keeping_order(chips: [Chip], space: Space) -> List<Size> {
   indexes.sorted_by(
     index => (not chips[index].is_required, chips[index].item().shortest > space.width)
   )
+}
+
+// Given chips in keeping order that don't fit before the tail, returns the fewest that still don't.
+fn first_misfit(chips: [Chip], order: [Size], tail: Tail, space: Space) -> Size {
+  order.size.partition_point(count => {
+    items_to_wrap(chips, order[..count].sorted(), tail, space) is some(items)
+      and rows.fits(items, space)
+  })
 }
 
 // Lays out the first `shown` chips of the keeping order, or returns none if they don't fit.

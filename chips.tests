@@ -132,3 +132,15 @@ test "the largest widths and row limit don't overflow" {
   expect found.row_count == 301 and found.visible.all(placed => placed.slot.width == most)
   expect layout([chip(most, 0)], Space { ..space, max_rows: 1 }, _ => most, most) fails :for_counter
 }
+
+test "the counter is measured only for numbers that could be the answer, and once for each" {
+  var measured = List<Int>()
+  for chip_count in [3, 1000] {
+    _ = layout(List.filled(chip_count, rigid(3)), Space { width: 11, gap: 1 }, count => {
+      measured.push(count)
+      plus(count)
+    })
+  }
+
+  expect measured == [997, 998, 999]
+}
