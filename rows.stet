@@ -4,6 +4,8 @@
 // Trimming is described by a cap: every item that's wider than the cap is cut down to it, or to its
 // shortest width if that's more. So a cap of 0 makes everything as short as it can be.
 
+part proofs/rows
+
 // A length in any unit that the caller likes, such as pixels or terminal cells.
 pub type Width = Size
 
@@ -19,6 +21,8 @@ pub data Item { full: Width, shortest: Width } where shortest <= full
 
 // Returns a slot for each item, or none if they don't all fit even at their shortest.
 pub fn wrap(items: [Item], space: Space) -> List<Slot>? {
+  claim if result is some(slots) { is_wrapping(slots, items, space) }
+
   if not fits(items, space) { return none }
   cap = space.width.partition_point(below => row_ends(items, below + 1, space) is not none)
   tight_ends = row_ends(items, cap, space) else panic("the search only returns a cap that fits")
@@ -27,9 +31,22 @@ pub fn wrap(items: [Item], space: Space) -> List<Slot>? {
   // rest at that cap. So nothing is trimmed to save a row that would then stay empty.
   var slots = List<Slot>(), row = 0
   while slots.size < items.size {
+    invariant 0 <= row <= space.max_rows and row <= slots.size <= items.size
+    invariant slots.size >= (tight_ends.get(space.max_rows - row) else 0)
+    invariant is_wrapping(slots, items[..slots.size], space)
+    invariant every slot in slots { slot.row < row }
+    decreases items.size - slots.size
+
     start = slots.size
     natural_end = start + count_from_start(items[start..], space.width, space)
     forced_end = tight_ends.get(space.max_rows - 1 - row) else 0
+    proof still_fits(items, start, start, natural_end, space.width, space)
+    spec tight_start = tight_ends.get(space.max_rows - row) else 0
+    prove if forced_end > natural_end { fits_in_row(items[start..forced_end], 0, space) } by {
+      still_fits(items, tight_start, start, forced_end, cap, space)
+    }
+
+    prove natural_end > start
     slots.append(fill_row(items[start..max(natural_end, forced_end)], row, space))
     row += 1
   }
@@ -42,8 +59,20 @@ pub fn fits(items: [Item], space: Space) -> Bool { row_ends(items, 0, space) is 
 // Packs the rows as tightly as it can, from the last one up, and returns where each of them ends in
 // that order. Returns none if the items don't fit at this cap.
 fn row_ends(items: [Item], cap: Width, space: Space) -> List<Size>? {
+  claim if result is some(ends) {
+    ends.size <= space.max_rows and are_row_ends(ends, 0, items, cap, space)
+  }
+
+  claim if result is not none {
+    every item in items { item.shortest <= space.width }
+  }
+
   var ends = List<Size>(), end = items.size
   while end > 0 {
+    invariant 0 <= end <= items.size and ends.size <= space.max_rows
+    invariant are_row_ends(ends, end, items, cap, space)
+    invariant every i in end..items.size { items[i].shortest <= space.width }
+
     count = count_from_end(items[..end], cap, space)
     if count == 0 or ends.size == space.max_rows { return none }
     ends.push(end)
@@ -55,6 +84,11 @@ fn row_ends(items: [Item], cap: Width, space: Space) -> List<Size>? {
 
 // Places items that fit in one row, and trims them only as far as this row needs.
 fn fill_row(items: [Item], row: Size, space: Space) -> List<Slot> {
+  proved require fits_in_row(items, 0, space), row < space.max_rows
+
+  claim is_wrapping(result, items, space)
+  claim every slot in result { slot.row == row }
+
   cap = space.width.partition_point(
     below => count_from_start(items, below + 1, space) == items.size
   )
@@ -62,7 +96,12 @@ fn fill_row(items: [Item], row: Size, space: Space) -> List<Slot> {
   // What's left isn't enough to raise the cap for every trimmed item, so the first ones get it.
   var spare = space.width + space.gap - items.sum(item => item.width_at(cap) + space.gap)
   var slots = List<Slot>(), x = 0
-  for item in items {
+  for at, item in items {
+    invariant x >= 0 and spare >= 0
+    invariant x + span(items[at..], cap, space) + spare == space.width + space.gap
+    invariant is_wrapping(slots, items[..at], space)
+    invariant every slot in slots { slot.row == row and slot.x + slot.width + space.gap <= x }
+
     extra = if spare > 0 and item.shortest <= cap < item.full { 1 } else { 0 }
     width = item.width_at(cap) + extra
     slots.push(Slot { row, x, width })
@@ -75,8 +114,13 @@ fn fill_row(items: [Item], row: Size, space: Space) -> List<Slot> {
 
 // Returns how many of the first items fit in one row.
 fn count_from_start(items: [Item], cap: Width, space: Space) -> Size {
+  claim result <= items.size and fits_in_row(items[..result], cap, space)
+  claim result == items.size or not fits_in_row(items[..result + 1], cap, space)
+
   var used = 0
   for at, item in items {
+    invariant used == span(items[..at], cap, space) and used <= space.width + space.gap
+
     if used + item.width_at(cap) > space.width { return at }
     used += item.width_at(cap) + space.gap
   }
@@ -86,8 +130,15 @@ fn count_from_start(items: [Item], cap: Width, space: Space) -> Size {
 
 // Returns how many of the last items fit in one row.
 fn count_from_end(items: [Item], cap: Width, space: Space) -> Size {
+  claim result <= items.size and fits_in_row(items[items.size - result..], cap, space)
+  claim result == items.size or not fits_in_row(items[items.size - result - 1..], cap, space)
+  claim every i in items.size - result..items.size { items[i].shortest <= space.width }
+
   var used = 0
   for at, item in reverse items {
+    invariant used == span(items[at..], cap, space) and used <= space.width + space.gap
+    invariant every i in at..items.size { items[i].shortest <= space.width }
+
     if used + item.width_at(cap) > space.width { return items.size - 1 - at }
     used += item.width_at(cap) + space.gap
   }
@@ -96,3 +147,26 @@ fn count_from_end(items: [Item], cap: Width, space: Space) -> Size {
 }
 
 fn Item.width_at(self, cap: Width) -> Width { max(@shortest, min(@full, cap)) }
+
+// The claims above are written in terms of these definitions, which are never compiled.
+
+// Whether each item has a slot of a width that it allows, inside the space and after those before
+// it.
+pub spec fn is_wrapping(slots: [Slot], items: [Item], space: Space) -> Bool {
+  slots.size == items.size
+    and (every i, slot in slots {
+      items[i].shortest <= slot.width <= items[i].full and is_inside(slot, space)
+    })
+    and every i, slot in slots {
+      every j in 0..i { comes_before(slots[j], slot, space) }
+    }
+}
+
+pub spec fn is_inside(slot: Slot, space: Space) -> Bool {
+  slot.row < space.max_rows and slot.x + slot.width <= space.width
+}
+
+// Whether a is in an earlier row than b, or at least a gap before it in the same row.
+pub spec fn comes_before(a: Slot, b: Slot, space: Space) -> Bool {
+  a.row < b.row or (a.row == b.row and a.x + a.width + space.gap <= b.x)
+}

@@ -1,0 +1,36 @@
+part of rows
+
+// The width of these items in one row, with a gap after each.
+spec fn span(items: [Item], cap: Width, space: Space) -> Int {
+  claim result >= 0
+
+  items.sum(item => item.width_at(cap) + space.gap)
+}
+
+spec fn fits_in_row(items: [Item], cap: Width, space: Space) -> Bool {
+  span(items, cap, space) <= space.width + space.gap
+}
+
+// Whether these ends, from the last one back, cut the items from `start` on into rows that fit.
+spec fn are_row_ends(ends: [Size], start: Int, items: [Item], cap: Width, space: Space) -> Bool {
+  (ends.first() else start) == items.size and every k, end in ends {
+    from = if k + 1 < ends.size { Int(ends[k + 1]) } else { start }
+    0 <= from < end <= items.size and fits_in_row(items[from..end], cap, space)
+  }
+}
+
+// A row that fits still does with its first items left out and the rest at their shortest.
+proof fn still_fits(items: [Item], from: Int, start: Int, end: Int, cap: Width, space: Space) {
+  require 0 <= from <= start <= end <= items.size, fits_in_row(items[from..end], cap, space)
+
+  claim fits_in_row(items[start..end], 0, space)
+
+  prove items[from..end] == items[from..start] + items[start..end]
+  prove span(items[start..end], cap, space) <= span(items[from..end], cap, space)
+
+  sum_le(
+    items[start..end],
+    item => item.width_at(0) + space.gap,
+    item => item.width_at(cap) + space.gap,
+  )
+}
