@@ -22,6 +22,9 @@ pub data Item { full: Width, shortest: Width } where shortest <= full
 // Returns a slot for each item, or none if they don't all fit even at their shortest.
 pub fn wrap(items: [Item], space: Space) -> List<Slot>? {
   claim if result is some(slots) { is_wrapping(slots, items, space) }
+  claim every other: [Slot] {
+    if is_wrapping(other, items, space) { result is not none }
+  }
 
   if not fits(items, space) { return none }
   cap = space.width.partition_point(below => row_ends(items, below + 1, space) is not none)
@@ -63,6 +66,10 @@ fn row_ends(items: [Item], cap: Width, space: Space) -> List<Size>? {
     ends.size <= space.max_rows and are_row_ends(ends, 0, items, cap, space)
   }
 
+  claim every other: [Slot] {
+    if cap == 0 and is_wrapping(other, items, space) { result is not none }
+  }
+
   claim if result is not none {
     every item in items { item.shortest <= space.width }
   }
@@ -73,7 +80,22 @@ fn row_ends(items: [Item], cap: Width, space: Space) -> List<Size>? {
     invariant are_row_ends(ends, end, items, cap, space)
     invariant every i in end..items.size { items[i].shortest <= space.width }
 
+    // No other wrapping gets more items into the last rows.
+    invariant every other: [Slot] {
+      if cap == 0 and end > 0 and is_wrapping(other, items, space) {
+        other[end - 1].row < space.max_rows - ends.size
+      }
+    }
+
     count = count_from_end(items[..end], cap, space)
+    prove every other: [Slot] {
+      if cap == 0 and count < end and is_wrapping(other, items, space) {
+        other[end - count - 1].row < other[end - 1].row
+      }
+    } by {
+      if count < end { same_row_fits(other, items, end - count - 1, end, space) }
+    }
+
     if count == 0 or ends.size == space.max_rows { return none }
     ends.push(end)
     end -= count

@@ -34,3 +34,15 @@ proof fn still_fits(items: [Item], from: Int, start: Int, end: Int, cap: Width, 
     item => item.width_at(cap) + space.gap,
   )
 }
+
+// Items that share a row in some wrapping take no more of it at their shortest than they do there.
+proof fn same_row_fits(slots: [Slot], items: [Item], start: Int, end: Int, space: Space) {
+  require 0 <= start < end <= items.size
+  decreases end - start
+
+  claim if is_wrapping(slots, items, space) and slots[start].row == slots[end - 1].row {
+    slots[start].x + span(items[start..end], 0, space) <= space.width + space.gap
+  }
+
+  if start + 1 < end { same_row_fits(slots, items, start + 1, end, space) }
+}
