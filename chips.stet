@@ -2,7 +2,7 @@
 
 pub module
 
-import ./rows { Item }
+import ./rows { Item, comes_before, is_inside }
 
 pub type Width = rows.Width
 pub type RowCount = rows.RowCount
@@ -42,6 +42,15 @@ pub fn layout(
   measure_counter: fn(Size) -> Width,
   field_width: Width? = none,
 ) -> Layout fails TooNarrow {
+  claim if succeeds {
+    result.accounts_for(chips) and result.hides_required_last(chips)
+  }
+
+  claim if succeeds { result.fits(chips, space, field_width) }
+  claim if succeeds and result.counter is some(counter) {
+    counter.slot.width == measure_counter(counter.count)
+  }
+
   if field_width is some(width) and width > space.width { fail :for_field }
   order = keeping_order(chips, space)
 
@@ -68,6 +77,8 @@ pub fn layout(
 // Returns every chip's index, from the last one to be hidden to the first. A chip that no row can
 // hold goes before others of its kind, or it would take all the chips that follow it along.
 fn keeping_order(chips: [Chip], space: Space) -> List<Size> {
+  claim is_keeping_order(result, chips)
+
   indexes = List.filled_by(chips.size, index => Size(index))
   indexes.sorted_by(
     index => (not chips[index].is_required, chips[index].item().shortest > space.width)
@@ -84,15 +95,35 @@ fn first_misfit(chips: [Chip], order: [Size], tail: Tail, space: Space) -> Size 
 
 // Lays out the first `shown` chips of the keeping order, or returns none if they don't fit.
 fn arrange(chips: [Chip], order: [Size], shown: Size, tail: Tail, space: Space) -> Layout? {
+  proved require is_keeping_order(order, chips), shown <= chips.size
+  proved require (tail.counter_width is none) == (shown == chips.size)
+
+  claim if result is some(found) {
+    found.accounts_for(chips) and found.hides_required_last(chips)
+  }
+
+  claim if result is some(found) { found.fits(chips, space, tail.field_width) }
+  claim if result is some(found) and found.counter is some(counter) {
+    counter.count == chips.size - shown and tail.counter_width == counter.slot.width
+  }
+
   indexes = order[..shown].sorted()
+  hidden = order[shown..].sorted()
+  prove are_ascending_indexes(indexes, chips.size) and are_ascending_indexes(hidden, chips.size)
+  prove every at, index in order { indexes.has(index) == (at < shown) }
+  prove every at, index in order { hidden.has(index) == (at >= shown) }
+  prove every index in 0..chips.size { indexes.has(index) != hidden.has(index) }
+
   slots = try rows.wrap(try items_to_wrap(chips, indexes, tail, space), space)
   var found = Layout {
     visible: List.filled_by(shown, at => Placed { index: indexes[at], slot: slots[at] }),
-    hidden: order[shown..].sorted(),
+    hidden,
     counter: none,
     field: none,
     row_count: if slots.last() is some(last) { last.row + 1 } else { 0 },
   }
+
+  prove found.visible.map(placed => placed.index) == indexes
 
   tail_slot = slots.get(shown) else return found
   var x = Int(tail_slot.x)
@@ -139,4 +170,81 @@ TooNarrow is Shown {
       :for_counter => "the last row has no room for the counter"
     }
   }
+}
+
+// The claims above are written in terms of these definitions, which are never compiled.
+
+// Each chip is either visible or hidden, in the caller's order, and the counter counts the hidden.
+pub spec fn Layout.accounts_for(self, chips: [Chip]) -> Bool {
+  shown = @visible.map(placed => placed.index)
+  shown.size + @hidden.size == chips.size
+    and are_ascending_indexes(shown, chips.size)
+    and are_ascending_indexes(@hidden, chips.size)
+    and (every index in 0..chips.size { shown.has(index) != @hidden.has(index) })
+    and if @counter is some(counter) {
+      counter.count == @hidden.size > 0
+    } else {
+      @hidden.is_empty()
+    }
+}
+
+pub spec fn are_ascending_indexes(indexes: [Size], size: Int) -> Bool {
+  every i, index in indexes {
+    index < size and every j in 0..i { indexes[j] < index }
+  }
+}
+
+// If a required chip is hidden, then every visible chip is required too.
+pub spec fn Layout.hides_required_last(self, chips: [Chip]) -> Bool {
+  every index in @hidden {
+    every placed in @visible {
+      index < chips.size
+        and placed.index < chips.size
+        and if chips[index].is_required { chips[placed.index].is_required }
+    }
+  }
+}
+
+// The chips, the counter and the field follow each other inside the space, at widths that they
+// allow.
+pub spec fn Layout.fits(self, chips: [Chip], space: Space, field_width: Width?) -> Bool {
+  @row_count <= space.max_rows
+    and (every i, placed in @visible {
+      placed.index < chips.size
+        and chips[placed.index].allows(placed.slot.width)
+        and placed.slot.row < @row_count
+        and is_inside(placed.slot, space)
+        and every j in 0..i { comes_before(@visible[j].slot, placed.slot, space) }
+    })
+    and (if @counter is some(counter) { @ends_last_row(counter.slot, space) })
+    and (@field is none) == (field_width is none)
+    and if @field is some(field) and field_width is some(least) {
+      @ends_last_row(field, space)
+        and field.width >= least
+        and field.x + field.width == space.width
+        and if @counter is some(counter) { comes_before(counter.slot, field, space) }
+    }
+}
+
+// Whether the slot is inside the last row, after every chip.
+pub spec fn Layout.ends_last_row(self, slot: Slot, space: Space) -> Bool {
+  slot.row == @row_count - 1
+    and is_inside(slot, space)
+    and every placed in @visible { comes_before(placed.slot, slot, space) }
+}
+
+pub spec fn Chip.allows(self, width: Width) -> Bool {
+  width == @full_width or @shortest_width <= width < @full_width
+}
+
+// Whether this has each chip's index once, with the required chips first.
+spec fn is_keeping_order(order: [Size], chips: [Chip]) -> Bool {
+  order.size == chips.size
+    and (every index in order { index < chips.size })
+    and (every index in 0..chips.size { order.has(index) })
+    and every i, index in order {
+      every j in 0..i {
+        order[j] != index and if chips[index].is_required { chips[order[j]].is_required }
+      }
+    }
 }

@@ -1,0 +1,15 @@
+// This file is only here for its proofs, and the package's users can't import it.
+import ./chips { Chip, Layout, Space, Width }
+
+// The claims of a function that takes a closure are proved for the closures that it's given. Any
+// way of measuring the counter can be written out as a list, so this one stands for them all.
+pub fn layout_with_any_counter(
+  all: [Chip],
+  space: Space,
+  counter_widths: [Width],
+  field_width: Width?,
+) -> Layout {
+  require counter_widths.size == all.size + 1
+
+  chips.layout(all, space, count => counter_widths[count], field_width)
+}
