@@ -2,7 +2,9 @@
 
 pub module
 
-import ./rows { Item, comes_before, is_inside }
+import ./rows { Item, comes_before, is_inside, is_wrapping }
+
+part proofs/chips
 
 pub type Width = rows.Width
 pub type RowCount = rows.RowCount
@@ -51,6 +53,19 @@ pub fn layout(
     counter.slot.width == measure_counter(counter.count)
   }
 
+  // There's no counter if anyone could have shown every chip, at any widths and in any positions.
+  claim every other: Layout {
+    if other.shows_all(chips) and other.fits(chips, space, field_width) {
+      succeeds and result.counter is none
+    }
+  }
+
+  // It fails only if there's no room even with every chip hidden.
+  claim (fails :for_field) == (field_width is some(width) and width > space.width)
+  claim if fails :for_counter {
+    chips.size > 0 and not tail_fits(measure_counter(chips.size), field_width, space)
+  }
+
   if field_width is some(width) and width > space.width { fail :for_field }
   order = keeping_order(chips, space)
 
@@ -62,6 +77,9 @@ pub fn layout(
   // that's at least `missed_width` wide.
   var too_many = first_misfit(chips, order, no_counter, space), missed_width = 0
   for shown in reverse 0..too_many {
+    invariant too_many > 0 or not tail_fits(missed_width, field_width, space)
+    invariant shown > 0 or not tail_fits(measure_counter(chips.size), field_width, space)
+
     counter_width = measure_counter(chips.size - shown)
     if shown >= too_many and counter_width >= missed_width { continue }
 
@@ -87,6 +105,10 @@ fn keeping_order(chips: [Chip], space: Space) -> List<Size> {
 
 // Given chips in keeping order that don't fit before the tail, returns the fewest that still don't.
 fn first_misfit(chips: [Chip], order: [Size], tail: Tail, space: Space) -> Size {
+  claim if result == 0 and order.size > 0 {
+    tail.width(space.gap) is some(width) and width > space.width
+  }
+
   order.size.partition_point(count => {
     items_to_wrap(chips, order[..count].sorted(), tail, space) is some(items)
       and rows.fits(items, space)
@@ -107,6 +129,18 @@ fn arrange(chips: [Chip], order: [Size], shown: Size, tail: Tail, space: Space) 
     counter.count == chips.size - shown and tail.counter_width == counter.slot.width
   }
 
+  claim every other: Layout {
+    if shown == chips.size
+        and other.shows_all(chips)
+        and other.fits(chips, space, tail.field_width) {
+      result is not none
+    }
+  }
+
+  claim if shown == 0 and result is none {
+    tail.width(space.gap) is some(width) and width > space.width
+  }
+
   indexes = order[..shown].sorted()
   hidden = order[shown..].sorted()
   prove are_ascending_indexes(indexes, chips.size) and are_ascending_indexes(hidden, chips.size)
@@ -114,7 +148,21 @@ fn arrange(chips: [Chip], order: [Size], shown: Size, tail: Tail, space: Space) 
   prove every at, index in order { hidden.has(index) == (at >= shown) }
   prove every index in 0..chips.size { indexes.has(index) != hidden.has(index) }
 
-  slots = try rows.wrap(try items_to_wrap(chips, indexes, tail, space), space)
+  items = try items_to_wrap(chips, indexes, tail, space)
+  proof counts_up(indexes, chips.size)
+  prove every other: Layout {
+    if shown == chips.size
+        and other.shows_all(chips)
+        and other.fits(chips, space, tail.field_width) {
+      is_wrapping(other.slots(tail.field_width), items, space)
+    }
+  }
+
+  prove if shown == 0 and items.size == 1 {
+    is_wrapping([Slot { row: 0, x: 0, width: items[0].full }], items, space)
+  }
+
+  slots = try rows.wrap(items, space)
   var found = Layout {
     visible: List.filled_by(shown, at => Placed { index: indexes[at], slot: slots[at] }),
     hidden,
@@ -237,14 +285,11 @@ pub spec fn Chip.allows(self, width: Width) -> Bool {
   width == @full_width or @shortest_width <= width < @full_width
 }
 
-// Whether this has each chip's index once, with the required chips first.
-spec fn is_keeping_order(order: [Size], chips: [Chip]) -> Bool {
-  order.size == chips.size
-    and (every index in order { index < chips.size })
-    and (every index in 0..chips.size { order.has(index) })
-    and every i, index in order {
-      every j in 0..i {
-        order[j] != index and if chips[index].is_required { chips[order[j]].is_required }
-      }
-    }
+pub spec fn Layout.shows_all(self, chips: [Chip]) -> Bool {
+  @visible.size == chips.size and every i, placed in @visible { placed.index == i }
+}
+
+// Whether a counter of this width, and the field if there is one, fit in an empty row.
+pub spec fn tail_fits(counter_width: Int, field_width: Width?, space: Space) -> Bool {
+  counter_width + (if field_width is some(width) { space.gap + width } else { 0 }) <= space.width
 }
