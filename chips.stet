@@ -6,6 +6,8 @@ import ./rows { Item, comes_before, is_inside, is_wrapping }
 
 part proofs/chips
 
+must not panic
+
 pub type Width = rows.Width
 pub type RowCount = rows.RowCount
 pub type Space = rows.Space
@@ -44,6 +46,7 @@ pub fn layout(
   measure_counter: fn(Size) -> Width,
   field_width: Width? = none,
 ) -> Layout fails TooNarrow {
+  claim terminates
   claim if succeeds {
     result.accounts_for(chips) and result.hides_required_last(chips)
   }
@@ -95,6 +98,7 @@ pub fn layout(
 // Returns every chip's index, from the last one to be hidden to the first. A chip that no row can
 // hold goes before others of its kind, or it would take all the chips that follow it along.
 fn keeping_order(chips: [Chip], space: Space) -> List<Size> {
+  claim result.size == chips.size
   claim is_keeping_order(result, chips)
 
   indexes = List.filled_by(chips.size, index => Size(index))
@@ -105,6 +109,9 @@ fn keeping_order(chips: [Chip], space: Space) -> List<Size> {
 
 // Given chips in keeping order that don't fit before the tail, returns the fewest that still don't.
 fn first_misfit(chips: [Chip], order: [Size], tail: Tail, space: Space) -> Size {
+  proved require every index in order { index < chips.size }
+
+  claim result <= order.size
   claim if result == 0 and order.size > 0 {
     tail.width(space.gap) is some(width) and width > space.width
   }
@@ -189,6 +196,8 @@ fn arrange(chips: [Chip], order: [Size], shown: Size, tail: Tail, space: Space) 
 
 // Returns these chips and then the tail, or none if the tail is wider than a row.
 fn items_to_wrap(chips: [Chip], indexes: [Size], tail: Tail, space: Space) -> List<Item>? {
+  proved require every index in indexes { index < chips.size }
+
   var items = indexes.map(index => chips[index].item())
   if tail.width(space.gap) is some(width) {
     if width > space.width { return none }
