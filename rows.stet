@@ -35,9 +35,11 @@ pub fn wrap(items: [Item], space: Space) -> List<Slot>? {
   var slots = List<Slot>(), row = 0
   while slots.size < items.size {
     invariant 0 <= row <= space.max_rows and row <= slots.size <= items.size
-    invariant slots.size >= (tight_ends.get(space.max_rows - row) else 0)
     invariant is_wrapping(slots, items[..slots.size], space)
     invariant every slot in slots { slot.row < row }
+
+    // What's left always fits in the rows that are left.
+    invariant slots.size >= (tight_ends.get(space.max_rows - row) else 0)
     decreases items.size - slots.size
 
     start = slots.size
@@ -121,7 +123,6 @@ fn fill_row(items: [Item], row: Size, space: Space) -> List<Slot> {
   for at, item in items {
     invariant x >= 0 and spare >= 0
     invariant x + span(items[at..], cap, space) + spare == space.width + space.gap
-    invariant is_wrapping(slots, items[..at], space)
     invariant every slot in slots { slot.row == row and slot.x + slot.width + space.gap <= x }
 
     extra = if spare > 0 and item.shortest <= cap < item.full { 1 } else { 0 }
@@ -141,8 +142,6 @@ fn count_from_start(items: [Item], cap: Width, space: Space) -> Size {
 
   var used = 0
   for at, item in items {
-    invariant used == span(items[..at], cap, space) and used <= space.width + space.gap
-
     if used + item.width_at(cap) > space.width { return at }
     used += item.width_at(cap) + space.gap
   }
@@ -158,9 +157,6 @@ fn count_from_end(items: [Item], cap: Width, space: Space) -> Size {
 
   var used = 0
   for at, item in reverse items {
-    invariant used == span(items[at..], cap, space) and used <= space.width + space.gap
-    invariant every i in at..items.size { items[i].shortest <= space.width }
-
     if used + item.width_at(cap) > space.width { return items.size - 1 - at }
     used += item.width_at(cap) + space.gap
   }

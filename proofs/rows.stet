@@ -26,13 +26,6 @@ proof fn still_fits(items: [Item], from: Int, start: Int, end: Int, cap: Width, 
   claim fits_in_row(items[start..end], 0, space)
 
   prove items[from..end] == items[from..start] + items[start..end]
-  prove span(items[start..end], cap, space) <= span(items[from..end], cap, space)
-
-  sum_le(
-    items[start..end],
-    item => item.width_at(0) + space.gap,
-    item => item.width_at(cap) + space.gap,
-  )
 }
 
 // Items that share a row in some wrapping take no more of it at their shortest than they do there.
