@@ -19,3 +19,11 @@
 5. Visible chips stay in my order.
 6. A required chip is hidden only after every optional one.
 7. The longest chips are trimmed first, and none below its shortest width.
+
+## Other rules
+- A row that has a trimmed chip is filled exactly. Width that can't be shared evenly goes to its
+  first trimmed chips, one unit each.
+- Early rows keep their chips at full width for as long as the later rows can hold the rest without
+  harder trimming, so the crowding tends to be at the bottom.
+- The counter and the field wrap together, and may have the last row to themselves.
+- With no chips and no field, a layout has no rows.

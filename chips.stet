@@ -96,7 +96,7 @@ pub fn layout(
 }
 
 // Returns every chip's index, from the last one to be hidden to the first. A chip that no row can
-// hold goes before others of its kind, or it would take all the chips that follow it along.
+// hold is hidden before others of its kind, or all the chips that follow it would be hidden too.
 fn keeping_order(chips: [Chip], space: Space) -> List<Size> {
   claim result.size == chips.size
   claim is_keeping_order(result, chips)
