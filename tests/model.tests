@@ -1,17 +1,22 @@
-// Compares the package with a slow model, which hides one chip at a time and tries every way to
-// break the rest into rows. It sees only what a user does.
+// Compares the package with a slow model, which hides one chip at a time, tries every way to break
+// the rest into rows, and trims one unit at a time. It sees only what a user does.
 import chips { Chip, Layout, Slot, Space }
 import random
 
 // counter_widths has the counter's width for each number from 0 up.
 data Case { all: List<Chip>, space: Space, counter_widths: List<Size>, field_width: Size? }
 
+fn fits_in_row(widths: [Int], space: Space) -> Bool {
+  widths.sum() + (widths.size - 1) * space.gap <= space.width
+}
+
 fn can_wrap(widths: [Int], rows_left: Int, space: Space) -> Bool {
   if widths.is_empty() { return true }
   if rows_left == 0 { return false }
   for count in 1..=widths.size {
-    row_width = widths[..count].sum() + (count - 1) * space.gap
-    if row_width <= space.width and can_wrap(widths[count..], rows_left - 1, space) { return true }
+    if fits_in_row(widths[..count], space) and can_wrap(widths[count..], rows_left - 1, space) {
+      return true
+    }
   }
 
   false
@@ -19,8 +24,9 @@ fn can_wrap(widths: [Int], rows_left: Int, space: Space) -> Bool {
 
 fn least_width(chip: Chip) -> Int { min(chip.shortest_width, chip.full_width) }
 
-// Whether there's room with these chips hidden, and the others trimmed to the cap where they allow.
-fn Case.has_room(self, hidden: [Size], cap: Int) -> Bool {
+// The widths of the chips that aren't hidden, trimmed to the cap where they allow, and then one
+// for the counter and the field together.
+fn Case.widths_at(self, hidden: [Size], cap: Int) -> List<Int> {
   var widths = List<Int>(), tail = List<Int>()
   for index, chip in @all {
     if not hidden.has(index) { widths.push(cap.clamp(least_width(chip), chip.full_width)) }
@@ -29,7 +35,11 @@ fn Case.has_room(self, hidden: [Size], cap: Int) -> Bool {
   if not hidden.is_empty() { tail.push(@counter_widths[hidden.size]) }
   if @field_width is some(width) { tail.push(width) }
   if not tail.is_empty() { widths.push(tail.sum() + (tail.size - 1) * @space.gap) }
-  can_wrap(widths, @space.max_rows, @space)
+  widths
+}
+
+fn Case.has_room(self, hidden: [Size], cap: Int) -> Bool {
+  can_wrap(@widths_at(hidden, cap), @space.max_rows, @space)
 }
 
 fn Case.next_to_hide(self, hidden: [Size]) -> Size? {
@@ -53,6 +63,44 @@ fn Case.expected_hidden(self) -> List<Size>? {
   hidden.sorted()
 }
 
+// Returns a slot for each of `widths_at`'s widths. A row takes what fits at full width, and then
+// more until the later rows can hold the rest at the loosest cap that has room.
+fn Case.expected_slots(self, hidden: [Size]) -> List<Slot> {
+  var cap = Int(@space.width)
+  while not @has_room(hidden, cap) { cap -= 1 }
+  full = @widths_at(hidden, @space.width)
+  capped = @widths_at(hidden, cap)
+  least = @widths_at(hidden, 0)
+
+  var slots = List<Slot>(), row = 0
+  while slots.size < full.size {
+    start = slots.size
+    var end = start + 1, x = 0
+    while end < full.size and fits_in_row(full[start..end + 1], @space) { end += 1 }
+    while not can_wrap(capped[end..], @space.max_rows - row - 1, @space) { end += 1 }
+    for width in trimmed_to_fit(full[start..end], least[start..end], @space) {
+      slots.push(Slot { row, x, width })
+      x += width + @space.gap
+    }
+
+    row += 1
+  }
+
+  slots
+}
+
+// Takes a unit from the widest chip that can spare one, or the last of those, until the row fits.
+fn trimmed_to_fit(full: [Int], least: [Int], space: Space) -> List<Int> {
+  var widths = copy full
+  while not fits_in_row(widths, space) {
+    choices = List.filled_by(widths.size, at => at).filter(at => widths[at] > least[at])
+    widest = choices.max_by(at => (widths[at], at)) else panic("the row fits at its shortest")
+    widths[widest] -= 1
+  }
+
+  widths
+}
+
 fn Case.check(self) {
   found = chips.layout(@all, @space, count => @counter_widths[count], @field_width) catch e {
     expect @expected_hidden() is none
@@ -63,6 +111,14 @@ fn Case.check(self) {
   expect @expected_hidden() == found.hidden
   indexes = List.filled_by(@all.size, index => Size(index))
   expect found.visible.map(placed => placed.index) == indexes.filter(at => not found.hidden.has(at))
+
+  expected_slots = @expected_slots(found.hidden)
+  expect found.visible.map(placed => placed.slot) == expected_slots[..found.visible.size]
+  if (found.counter?.slot else found.field) is some(tail) {
+    expected = expected_slots[found.visible.size]
+    expect (tail.row, tail.x) == (expected.row, expected.x)
+  }
+
   @check_positions(found)
   @check_trimming(found)
 }
