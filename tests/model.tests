@@ -101,7 +101,21 @@ fn trimmed_to_fit(full: [Int], least: [Int], space: Space) -> List<Int> {
   widths
 }
 
+// Each number is measured once at most, and only if the counter could have to show it.
+fn Case.check_measuring(self) {
+  var measured = List<Size>()
+  _ = chips.layout(@all, @space, count => {
+    measured.push(count)
+    @counter_widths[count]
+  }, @field_width) catch _ {}
+
+  expect Set.of(measured).size == measured.size
+  expect measured.all(count => 1 <= count <= @all.size)
+  if @has_room([], 0) { expect measured == [] }
+}
+
 fn Case.check(self) {
+  @check_measuring()
   found = chips.layout(@all, @space, count => @counter_widths[count], @field_width) catch e {
     expect @expected_hidden() is none
     expect (e is :for_field) == (@field_width is some(width) and width > @space.width)
