@@ -51,6 +51,7 @@ pub fn layout(
     result.accounts_for(chips) and result.hides_required_last(chips)
   }
 
+  claim if succeeds { result.hides_in_order(chips, space) }
   claim if succeeds { result.fits(chips, space, field_width) }
   claim if succeeds and result.counter is some(counter) {
     counter.slot.width == measure_counter(counter.count)
@@ -99,7 +100,7 @@ pub fn layout(
 // hold is hidden before others of its kind, or all the chips that follow it would be hidden too.
 fn keeping_order(chips: [Chip], space: Space) -> List<Size> {
   claim result.size == chips.size
-  claim is_keeping_order(result, chips)
+  claim is_keeping_order(result, chips, space)
 
   indexes = List.filled_by(chips.size, index => Size(index))
   indexes.sorted_by(
@@ -124,13 +125,14 @@ fn first_misfit(chips: [Chip], order: [Size], tail: Tail, space: Space) -> Size 
 
 // Lays out the first `shown` chips of the keeping order, or returns none if they don't fit.
 fn arrange(chips: [Chip], order: [Size], shown: Size, tail: Tail, space: Space) -> Layout? {
-  proved require is_keeping_order(order, chips), shown <= chips.size
+  proved require is_keeping_order(order, chips, space), shown <= chips.size
   proved require (tail.counter_width is none) == (shown == chips.size)
 
   claim if result is some(found) {
     found.accounts_for(chips) and found.hides_required_last(chips)
   }
 
+  claim if result is some(found) { found.hides_in_order(chips, space) }
   claim if result is some(found) { found.fits(chips, space, tail.field_width) }
   claim if result is some(found) and found.counter is some(counter) {
     counter.count == chips.size - shown and tail.counter_width == counter.slot.width
@@ -260,6 +262,31 @@ pub spec fn Layout.hides_required_last(self, chips: [Chip]) -> Bool {
         and if chips[index].is_required { chips[placed.index].is_required }
     }
   }
+}
+
+// Each visible chip outlasts each hidden one, so the number that's hidden settles which they are.
+pub spec fn Layout.hides_in_order(self, chips: [Chip], space: Space) -> Bool {
+  every index in @hidden {
+    every placed in @visible { outlasts(placed.index, index, chips, space) }
+  }
+}
+
+// Whether chip a is hidden only after chip b. A required chip outlasts an optional one, then one
+// that a row can hold outlasts one that no row can, and then an earlier one outlasts a later one.
+pub spec fn outlasts(a: Size, b: Size, chips: [Chip], space: Space) -> Bool {
+  a < chips.size
+    and b < chips.size
+    and if chips[a].is_required != chips[b].is_required {
+      chips[a].is_required
+    } else if chips[a].fits_alone(space) != chips[b].fits_alone(space) {
+      chips[a].fits_alone(space)
+    } else {
+      a < b
+    }
+}
+
+pub spec fn Chip.fits_alone(self, space: Space) -> Bool {
+  @full_width <= space.width or @shortest_width <= space.width
 }
 
 // The chips, the counter and the field follow each other inside the space, at widths that they

@@ -1,13 +1,13 @@
 part of chips
 
-// Whether this has each chip's index once, with the required chips first.
-spec fn is_keeping_order(order: [Size], chips: [Chip]) -> Bool {
+// Whether this has each chip's index once, and each chip outlasts those after it.
+spec fn is_keeping_order(order: [Size], chips: [Chip], space: Space) -> Bool {
   order.size == chips.size
     and (every index in order { index < chips.size })
     and (every index in 0..chips.size { order.has(index) })
     and every i, index in order {
       every j in 0..i {
-        order[j] != index and if chips[index].is_required { chips[order[j]].is_required }
+        order[j] != index and outlasts(order[j], index, chips, space)
       }
     }
 }
