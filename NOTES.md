@@ -9,6 +9,9 @@
   is room for them.
 - **What if the counter can't fit, however many chips are hidden?** SPEC.md says that it always
   fits, so there is no right layout, and the call fails. It never returns a clipped counter.
+- **Should other chips be hidden, if only that would let the counter fit?** Taken as no. Say that
+  the last row holds "+9" but not "+10", and there are eleven chips, so two must show. If the first
+  two don't fit, the call fails, even if two later ones would.
 
 ## Rules that must always hold
 1. No chip is lost: each one is either visible or hidden, and the counter shows exactly how many are
@@ -19,6 +22,8 @@
 5. Visible chips stay in my order.
 6. A required chip is hidden only after every optional one.
 7. The longest chips are trimmed first, and none below its shortest width.
+8. Chips are hidden in the order that README.md gives, and no more of them than that order needs.
+   The call fails only if no number of them gives a layout.
 
 ## Other rules
 - A row that has a trimmed chip is filled exactly. Width that can't be shared evenly goes to its

@@ -31,7 +31,7 @@ pub data Layout {
 }
 
 // There's no layout: the field is wider than a row, or the counter can't fit (beside the field, if
-// there is one) however many chips are hidden.
+// there is one) however many chips are hidden, in the order that `outlasts` gives.
 pub type TooNarrow = for_field | for_counter
 
 // What follows the chips. It wraps as one item, which keeps the counter in the last row.
@@ -64,6 +64,16 @@ pub fn layout(
     }
   }
 
+  // Nobody who hid chips in the same order could have hidden fewer, or succeeded where this fails.
+  claim every other: Layout {
+    if other.is_valid(chips, space, field_width)
+        and (if other.counter is some(counter) {
+          counter.slot.width >= measure_counter(counter.count)
+        }) {
+      succeeds and result.hidden.size <= other.hidden.size
+    }
+  }
+
   // It fails only if there's no room even with every chip hidden.
   claim (fails :for_field) == (field_width is some(width) and width > space.width)
   claim if fails :for_counter {
@@ -74,22 +84,36 @@ pub fn layout(
   order = keeping_order(chips, space)
 
   no_counter = Tail { counter_width: none, field_width }
+  prove every other: Layout {
+    if other.shows_all(chips) and other.fits(chips, space, field_width) {
+      Layout { ..other, hidden: [], counter: none }.makes_room(chips, chips.size, no_counter, space)
+    }
+  } by {
+    all_shown_is_valid(other, chips, space, field_width)
+  }
+
   if arrange(chips, order, chips.size, no_counter, space) is some(found) { return found }
 
   // A larger number can have a narrower counter, so a binary search could miss the best layout.
   // Instead each miss rules out what it can: `too_many` chips or more don't fit beside a counter
   // that's at least `missed_width` wide.
-  var too_many = first_misfit(chips, order, no_counter, space), missed_width = 0
+  var too_many = first_misfit(chips, order, chips.size, no_counter, space), missed_width = 0
   for shown in reverse 0..too_many {
     invariant too_many > 0 or not tail_fits(missed_width, field_width, space)
     invariant shown > 0 or not tail_fits(measure_counter(chips.size), field_width, space)
+    invariant every other: Layout {
+      if other.is_valid(chips, space, field_width) and other.counter is some(counter) {
+        (other.visible.size < too_many or counter.slot.width < missed_width)
+          and (other.visible.size < shown or counter.slot.width < measure_counter(counter.count))
+      }
+    }
 
     counter_width = measure_counter(chips.size - shown)
     if shown >= too_many and counter_width >= missed_width { continue }
 
     tail = Tail { counter_width, field_width }
     if arrange(chips, order, shown, tail, space) is some(found) { return found }
-    too_many = first_misfit(chips, order[..shown], tail, space)
+    too_many = first_misfit(chips, order, shown, tail, space)
     missed_width = counter_width
   }
 
@@ -108,19 +132,57 @@ fn keeping_order(chips: [Chip], space: Space) -> List<Size> {
   )
 }
 
-// Given chips in keeping order that don't fit before the tail, returns the fewest that still don't.
-fn first_misfit(chips: [Chip], order: [Size], tail: Tail, space: Space) -> Size {
-  proved require every index in order { index < chips.size }
+// Given that the first `shown` chips of the keeping order don't fit before the tail, returns the
+// fewest that still don't.
+fn first_misfit(chips: [Chip], order: [Size], shown: Size, tail: Tail, space: Space) -> Size {
+  proved require is_keeping_order(order, chips, space), shown <= chips.size
 
-  claim result <= order.size
-  claim if result == 0 and order.size > 0 {
+  claim result <= shown
+  claim if result == 0 and shown > 0 {
     tail.width(space.gap) is some(width) and width > space.width
   }
 
-  order.size.partition_point(count => {
-    items_to_wrap(chips, order[..count].sorted(), tail, space) is some(items)
-      and rows.fits(items, space)
-  })
+  claim every other: Layout {
+    if result < shown { not other.makes_room(chips, result, tail, space) }
+  }
+
+  shown.partition_point(count => has_room(chips, order, count, tail, space))
+}
+
+// Whether the first `shown` chips of the keeping order fit before the tail.
+fn has_room(chips: [Chip], order: [Size], shown: Size, tail: Tail, space: Space) -> Bool {
+  proved require is_keeping_order(order, chips, space), shown <= chips.size
+
+  claim every other: Layout {
+    if other.makes_room(chips, shown, tail, space) { result }
+  }
+
+  claim if shown == 0 and not result {
+    tail.width(space.gap) is some(width) and width > space.width
+  }
+
+  indexes = order[..shown].sorted()
+  prove are_ascending_indexes(indexes, chips.size)
+  prove every other: Layout {
+    if other.makes_room(chips, shown, tail, space) {
+      every index in indexes { other.shows(index) }
+    }
+  } by {
+    shows_first(other, order, chips, space)
+  }
+
+  items = items_to_wrap(chips, indexes, tail, space) else return false
+  prove every other: Layout {
+    if other.makes_room(chips, shown, tail, space) {
+      is_wrapping(other.slots(indexes, tail, space), items, space)
+    }
+  }
+
+  prove if shown == 0 and items.size == 1 {
+    is_wrapping([Slot { row: 0, x: 0, width: items[0].full }], items, space)
+  }
+
+  rows.fits(items, space)
 }
 
 // Lays out the first `shown` chips of the keeping order, or returns none if they don't fit.
@@ -139,11 +201,7 @@ fn arrange(chips: [Chip], order: [Size], shown: Size, tail: Tail, space: Space) 
   }
 
   claim every other: Layout {
-    if shown == chips.size
-        and other.shows_all(chips)
-        and other.fits(chips, space, tail.field_width) {
-      result is not none
-    }
+    if other.makes_room(chips, shown, tail, space) { result is not none }
   }
 
   claim if shown == 0 and result is none {
@@ -157,13 +215,18 @@ fn arrange(chips: [Chip], order: [Size], shown: Size, tail: Tail, space: Space) 
   prove every at, index in order { hidden.has(index) == (at >= shown) }
   prove every index in 0..chips.size { indexes.has(index) != hidden.has(index) }
 
-  items = try items_to_wrap(chips, indexes, tail, space)
-  proof counts_up(indexes, chips.size)
   prove every other: Layout {
-    if shown == chips.size
-        and other.shows_all(chips)
-        and other.fits(chips, space, tail.field_width) {
-      is_wrapping(other.slots(tail.field_width), items, space)
+    if other.makes_room(chips, shown, tail, space) {
+      every index in indexes { other.shows(index) }
+    }
+  } by {
+    shows_first(other, order, chips, space)
+  }
+
+  items = try items_to_wrap(chips, indexes, tail, space)
+  prove every other: Layout {
+    if other.makes_room(chips, shown, tail, space) {
+      is_wrapping(other.slots(indexes, tail, space), items, space)
     }
   }
 
@@ -198,7 +261,14 @@ fn arrange(chips: [Chip], order: [Size], shown: Size, tail: Tail, space: Space) 
 
 // Returns these chips and then the tail, or none if the tail is wider than a row.
 fn items_to_wrap(chips: [Chip], indexes: [Size], tail: Tail, space: Space) -> List<Item>? {
-  proved require every index in indexes { index < chips.size }
+  proved require are_ascending_indexes(indexes, chips.size)
+
+  claim every other: Layout {
+    if other.makes_room(chips, indexes.size, tail, space)
+        and every index in indexes { other.shows(index) } {
+      result is some(items) and is_wrapping(other.slots(indexes, tail, space), items, space)
+    }
+  }
 
   var items = indexes.map(index => chips[index].item())
   if tail.width(space.gap) is some(width) {
@@ -232,6 +302,12 @@ TooNarrow is Shown {
 }
 
 // The claims above are written in terms of these definitions, which are never compiled.
+
+// Whether the layout keeps the basic rules. It may hide or trim more than it needs to, and its
+// counter may have any width.
+pub spec fn Layout.is_valid(self, chips: [Chip], space: Space, field_width: Width?) -> Bool {
+  @accounts_for(chips) and @hides_in_order(chips, space) and @fits(chips, space, field_width)
+}
 
 // Each chip is either visible or hidden, in the caller's order, and the counter counts the hidden.
 pub spec fn Layout.accounts_for(self, chips: [Chip]) -> Bool {

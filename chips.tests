@@ -93,6 +93,19 @@ test "the counter can stand alone, but is never clipped" {
   expect layout([rigid(1)], Space { width: 1 }, plus).picture() == ["a"]
 }
 
+test "a smaller number is shown where the counter for all the chips would be too wide" {
+  space = Space { width: 2, max_rows: 2 }
+  found = layout(List.filled(10, rigid(2)), space, plus)
+  expect found.picture() == ["aa", "##"] and found.counter?.count == 9
+  expect layout(List.filled(11, rigid(2)), space, plus) fails :for_counter
+}
+
+test "chips aren't hidden out of order, even if only that would make room for the counter" {
+  space = Space { width: 2, max_rows: 2 }
+  expect layout(List.filled(10, rigid(1)) + [rigid(2)], space, plus).picture() == ["ab", "##"]
+  expect layout([rigid(2)] + List.filled(10, rigid(1)), space, plus) fails :for_counter
+}
+
 test "the field takes the rest of the last row" {
   expect layout([rigid(3)], Space { width: 10, gap: 1 }, plus, 2).picture() == ["aaa ______"]
 }

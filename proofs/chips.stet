@@ -12,22 +12,59 @@ spec fn is_keeping_order(order: [Size], chips: [Chip], space: Space) -> Bool {
     }
 }
 
-// The slots of the chips, and then the field's, cut down to the width that it asked for.
-spec fn Layout.slots(self, field_width: Width?) -> [Slot] {
-  @visible.map(placed => placed.slot)
-    + if @field is some(field) and field_width is some(width) {
-      [Slot { ..field, width }]
+// Whether this valid layout has at least that many visible chips, and at least that wide a counter.
+spec fn Layout.makes_room(self, chips: [Chip], shown: Int, tail: Tail, space: Space) -> Bool {
+  @is_valid(chips, space, tail.field_width)
+    and @visible.size >= shown
+    and if tail.counter_width is some(width) {
+      @counter is some(counter) and counter.slot.width >= width
+    }
+}
+
+spec fn Layout.shows(self, index: Size) -> Bool {
+  any placed in @visible { placed.index == index }
+}
+
+spec fn Layout.slot_of(self, index: Size) -> Slot {
+  claim if @shows(index) {
+    any placed in @visible { placed.index == index and placed.slot == result }
+  }
+
+  @visible.first_where(placed => placed.index == index)?.slot else Slot { row: 0, x: 0, width: 0 }
+}
+
+// The slots of these chips, and then one for the tail, at the very end of the last row.
+spec fn Layout.slots(self, indexes: [Size], tail: Tail, space: Space) -> [Slot] {
+  indexes.map(index => @slot_of(index))
+    + if tail.width(space.gap) is some(width) and 0 <= width <= space.width and @row_count > 0 {
+      [Slot { row: @row_count - 1, x: space.width - width, width }]
     } else {
       []
     }
 }
 
-// There's only one way to list all the indexes in ascending order.
-proof fn counts_up(indexes: [Size], size: Int) {
-  require are_ascending_indexes(indexes, size)
+// A layout that hides in order shows the start of the keeping order.
+proof fn shows_first(layout: Layout, order: [Size], chips: [Chip], space: Space) {
+  require is_keeping_order(order, chips, space)
+  require layout.accounts_for(chips), layout.hides_in_order(chips, space)
 
-  claim indexes.is_empty() or indexes.size <= size
-  claim every i, index in indexes { i <= index <= size - indexes.size + i }
+  claim every at in 0..layout.visible.size { layout.shows(order[at]) }
 
-  if indexes.last() is some(last) { counts_up(indexes[..indexes.size - 1], last) }
+  shown = layout.visible.map(placed => placed.index)
+  prove every at in 0..layout.visible.size { layout.shows(order[at]) } by {
+    if not shown.has(order[at]) {
+      prove layout.hidden.has(order[at])
+      prove every index in shown { outlasts(index, order[at], chips, space) }
+      prove every later in at..order.size { not outlasts(order[later], order[at], chips, space) }
+      prove every index in shown { order.has(index) }
+      prove every index in shown { order[..at].has(index) }
+      pigeonhole(shown, index => index, order[..at])
+    }
+  }
+}
+
+proof fn all_shown_is_valid(layout: Layout, chips: [Chip], space: Space, field_width: Width?) {
+  require layout.shows_all(chips), layout.fits(chips, space, field_width)
+
+  claim Layout { ..layout, hidden: [], counter: none }.is_valid(chips, space, field_width)
 }
