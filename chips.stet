@@ -2,7 +2,7 @@
 
 pub module
 
-import ./rows { Item, comes_before, is_inside, is_wrapping }
+import ./rows { Item, comes_before, is_inside, is_wrapping, spares }
 
 part proofs/chips
 
@@ -71,6 +71,21 @@ pub fn layout(
           counter.slot.width >= measure_counter(counter.count)
         }) {
       succeeds and result.hidden.size <= other.hidden.size
+    }
+  }
+
+  // Nobody who hid the same chips could have left more of the one that's trimmed the shortest. So
+  // short chips are trimmed only if trimming longer ones isn't enough, and none is if all can be
+  // whole.
+  claim every other: Layout {
+    every floor: Width {
+      if succeeds
+          and other.is_valid(chips, space, field_width)
+          and other.hidden == result.hidden
+          and other.counter?.slot.width == result.counter?.slot.width
+          and other.spares(chips, floor) {
+        result.spares(chips, floor)
+      }
     }
   }
 
@@ -204,6 +219,16 @@ fn arrange(chips: [Chip], order: [Size], shown: Size, tail: Tail, space: Space) 
     if other.makes_room(chips, shown, tail, space) { result is not none }
   }
 
+  claim every other: Layout {
+    every floor: Width {
+      if result is some(found)
+          and other.makes_room(chips, shown, tail, space)
+          and other.spares(chips, floor) {
+        found.spares(chips, floor)
+      }
+    }
+  }
+
   claim if shown == 0 and result is none {
     tail.width(space.gap) is some(width) and width > space.width
   }
@@ -235,6 +260,14 @@ fn arrange(chips: [Chip], order: [Size], shown: Size, tail: Tail, space: Space) 
   }
 
   slots = try rows.wrap(items, space)
+  prove every other: Layout {
+    every floor: Width {
+      if other.makes_room(chips, shown, tail, space) and other.spares(chips, floor) {
+        spares(other.slots(indexes, tail, space), items, floor) and spares(slots, items, floor)
+      }
+    }
+  }
+
   var found = Layout {
     visible: List.filled_by(shown, at => Placed { index: indexes[at], slot: slots[at] }),
     hidden,
@@ -391,6 +424,13 @@ pub spec fn Layout.ends_last_row(self, slot: Slot, space: Space) -> Bool {
   slot.row == @row_count - 1
     and is_inside(slot, space)
     and every placed in @visible { comes_before(placed.slot, slot, space) }
+}
+
+// Whether no chip is trimmed to less than the floor.
+pub spec fn Layout.spares(self, chips: [Chip], floor: Width) -> Bool {
+  every placed in @visible {
+    placed.index < chips.size and placed.slot.width >= min(chips[placed.index].full_width, floor)
+  }
 }
 
 pub spec fn Chip.allows(self, width: Width) -> Bool {

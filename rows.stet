@@ -26,8 +26,23 @@ pub fn wrap(items: [Item], space: Space) -> List<Slot>? {
     if is_wrapping(other, items, space) { result is not none }
   }
 
+  // No item is trimmed below a width that some wrapping trims none below.
+  claim every other: [Slot] {
+    every floor: Width {
+      if result is some(slots)
+          and is_wrapping(other, items, space)
+          and spares(other, items, floor) {
+        spares(slots, items, floor)
+      }
+    }
+  }
+
   if not fits(items, space) { return none }
   cap = space.width.partition_point(below => row_ends(items, below + 1, space) is not none)
+  prove every other: [Slot] {
+    if is_wrapping(other, items, space) and cap < space.width { not spares(other, items, cap + 1) }
+  }
+
   tight_ends = row_ends(items, cap, space) else panic("the search only returns a cap that fits")
 
   // A row takes what fits in it at full width, and more only if the later rows couldn't hold the
@@ -37,6 +52,7 @@ pub fn wrap(items: [Item], space: Space) -> List<Slot>? {
     invariant 0 <= row <= space.max_rows and row <= slots.size <= items.size
     invariant is_wrapping(slots, items[..slots.size], space)
     invariant every slot in slots { slot.row < row }
+    invariant spares(slots, items[..slots.size], cap)
 
     // What's left always fits in the rows that are left.
     invariant slots.size >= (tight_ends.get(space.max_rows - row) else 0)
@@ -45,13 +61,14 @@ pub fn wrap(items: [Item], space: Space) -> List<Slot>? {
     start = slots.size
     natural_end = start + count_from_start(items[start..], space.width, space)
     forced_end = tight_ends.get(space.max_rows - 1 - row) else 0
-    proof still_fits(items, start, start, natural_end, space.width, space)
+    proof fits_at_lower_cap(items[start..natural_end], space.width, cap, space)
     spec tight_start = tight_ends.get(space.max_rows - row) else 0
-    prove if forced_end > natural_end { fits_in_row(items[start..forced_end], 0, space) } by {
+    prove if forced_end > natural_end { fits_in_row(items[start..forced_end], cap, space) } by {
       still_fits(items, tight_start, start, forced_end, cap, space)
     }
 
     prove natural_end > start
+    proof fits_at_lower_cap(items[start..max(natural_end, forced_end)], cap, 0, space)
     slots.append(fill_row(items[start..max(natural_end, forced_end)], row, space))
     row += 1
   }
@@ -64,12 +81,14 @@ pub fn fits(items: [Item], space: Space) -> Bool { row_ends(items, 0, space) is 
 // Packs the rows as tightly as it can, from the last one up, and returns where each of them ends in
 // that order. Returns none if the items don't fit at this cap.
 fn row_ends(items: [Item], cap: Width, space: Space) -> List<Size>? {
+  claim never panics
+  claim terminates
   claim if result is some(ends) {
     ends.size <= space.max_rows and are_row_ends(ends, 0, items, cap, space)
   }
 
   claim every other: [Slot] {
-    if cap == 0 and is_wrapping(other, items, space) { result is not none }
+    if is_wrapping(other, items, space) and spares(other, items, cap) { result is not none }
   }
 
   claim if result is not none {
@@ -79,23 +98,26 @@ fn row_ends(items: [Item], cap: Width, space: Space) -> List<Size>? {
   var ends = List<Size>(), end = items.size
   while end > 0 {
     invariant 0 <= end <= items.size and ends.size <= space.max_rows
+    invariant ends.size <= items.size - end
     invariant are_row_ends(ends, end, items, cap, space)
     invariant every i in end..items.size { items[i].shortest <= space.width }
 
     // No other wrapping gets more items into the last rows.
     invariant every other: [Slot] {
-      if cap == 0 and end > 0 and is_wrapping(other, items, space) {
+      if end > 0 and is_wrapping(other, items, space) and spares(other, items, cap) {
         other[end - 1].row < space.max_rows - ends.size
       }
     }
 
     count = count_from_end(items[..end], cap, space)
     prove every other: [Slot] {
-      if cap == 0 and count < end and is_wrapping(other, items, space) {
+      if count < end and is_wrapping(other, items, space) and spares(other, items, cap) {
         other[end - count - 1].row < other[end - 1].row
       }
     } by {
-      if count < end { same_row_fits(other, items, end - count - 1, end, space) }
+      if count < end {
+        same_row_fits(other, items, end - count - 1, end, cap, space)
+      }
     }
 
     if count == 0 or ends.size == space.max_rows { return none }
@@ -112,16 +134,25 @@ fn fill_row(items: [Item], row: Size, space: Space) -> List<Slot> {
 
   claim is_wrapping(result, items, space)
   claim every slot in result { slot.row == row }
+  claim every floor in 0..=space.width {
+    if fits_in_row(items, floor, space) { spares(result, items, floor) }
+  }
 
   cap = space.width.partition_point(
     below => count_from_start(items, below + 1, space) == items.size
   )
+
+  prove fits_in_row(items, cap, space)
+  prove every floor in cap + 1..=space.width { not fits_in_row(items, floor, space) } by {
+    fits_at_lower_cap(items, floor, cap + 1, space)
+  }
 
   // What's left isn't enough to raise the cap for every trimmed item, so the first ones get it.
   var spare = space.width + space.gap - items.sum(item => item.width_at(cap) + space.gap)
   var slots = List<Slot>(), x = 0
   for at, item in items {
     invariant x >= 0 and spare >= 0
+    invariant slots.size == at and spares(slots, items[..at], cap)
     invariant x + span(items[at..], cap, space) + spare == space.width + space.gap
     invariant every slot in slots { slot.row == row and slot.x + slot.width + space.gap <= x }
 
@@ -178,6 +209,11 @@ pub spec fn is_wrapping(slots: [Slot], items: [Item], space: Space) -> Bool {
     and every i, slot in slots {
       every j in 0..i { comes_before(slots[j], slot, space) }
     }
+}
+
+// Whether no item is trimmed to less than the floor.
+pub spec fn spares(slots: [Slot], items: [Item], floor: Int) -> Bool {
+  slots.size == items.size and every i, slot in slots { slot.width >= min(items[i].full, floor) }
 }
 
 pub spec fn is_inside(slot: Slot, space: Space) -> Bool {

@@ -19,23 +19,38 @@ spec fn are_row_ends(ends: [Size], start: Int, items: [Item], cap: Width, space:
   }
 }
 
-// A row that fits still does with its first items left out and the rest at their shortest.
+proof fn fits_at_lower_cap(items: [Item], cap: Width, lower: Width, space: Space) {
+  require lower <= cap
+
+  claim if fits_in_row(items, cap, space) { fits_in_row(items, lower, space) }
+}
+
+// A row that fits still does with its first items left out.
 proof fn still_fits(items: [Item], from: Int, start: Int, end: Int, cap: Width, space: Space) {
   require 0 <= from <= start <= end <= items.size, fits_in_row(items[from..end], cap, space)
 
-  claim fits_in_row(items[start..end], 0, space)
+  claim fits_in_row(items[start..end], cap, space)
 
   prove items[from..end] == items[from..start] + items[start..end]
 }
 
-// Items that share a row in some wrapping take no more of it at their shortest than they do there.
-proof fn same_row_fits(slots: [Slot], items: [Item], start: Int, end: Int, space: Space) {
+// Items that share a row in some wrapping take no more of it at a cap that it spares.
+proof fn same_row_fits(
+  slots: [Slot],
+  items: [Item],
+  start: Int,
+  end: Int,
+  cap: Width,
+  space: Space,
+) {
   require 0 <= start < end <= items.size
   decreases end - start
 
-  claim if is_wrapping(slots, items, space) and slots[start].row == slots[end - 1].row {
-    slots[start].x + span(items[start..end], 0, space) <= space.width + space.gap
+  claim if is_wrapping(slots, items, space)
+      and spares(slots, items, cap)
+      and slots[start].row == slots[end - 1].row {
+    slots[start].x + span(items[start..end], cap, space) <= space.width + space.gap
   }
 
-  if start + 1 < end { same_row_fits(slots, items, start + 1, end, space) }
+  if start + 1 < end { same_row_fits(slots, items, start + 1, end, cap, space) }
 }
