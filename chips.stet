@@ -53,6 +53,7 @@ pub fn layout(
 
   claim if succeeds { result.hides_in_order(chips, space) }
   claim if succeeds { result.fits(chips, space, field_width) }
+  claim if succeeds { result.trims_longest_first(chips) }
   claim if succeeds and result.counter is some(counter) {
     counter.slot.width == measure_counter(counter.count)
   }
@@ -211,6 +212,7 @@ fn arrange(chips: [Chip], order: [Size], shown: Size, tail: Tail, space: Space) 
 
   claim if result is some(found) { found.hides_in_order(chips, space) }
   claim if result is some(found) { found.fits(chips, space, tail.field_width) }
+  claim if result is some(found) { found.trims_longest_first(chips) }
   claim if result is some(found) and found.counter is some(counter) {
     counter.count == chips.size - shown and tail.counter_width == counter.slot.width
   }
@@ -424,6 +426,23 @@ pub spec fn Layout.ends_last_row(self, slot: Slot, space: Space) -> Bool {
   slot.row == @row_count - 1
     and is_inside(slot, space)
     and every placed in @visible { comes_before(placed.slot, slot, space) }
+}
+
+// A chip that's wider than a trimmed one in its row is at its shortest, or else comes first and has
+// just one unit more.
+pub spec fn Layout.trims_longest_first(self, chips: [Chip]) -> Bool {
+  every trimmed in @visible {
+    every other in @visible {
+      trimmed.index < chips.size
+        and other.index < chips.size
+        and if trimmed.slot.width < chips[trimmed.index].full_width
+            and other.slot.row == trimmed.slot.row
+            and other.slot.width > trimmed.slot.width {
+              other.slot.width <= chips[other.index].shortest_width
+                or (other.index < trimmed.index and other.slot.width == trimmed.slot.width + 1)
+            }
+    }
+  }
 }
 
 // Whether no chip is trimmed to less than the floor.

@@ -22,6 +22,7 @@ pub data Item { full: Width, shortest: Width } where shortest <= full
 // Returns a slot for each item, or none if they don't all fit even at their shortest.
 pub fn wrap(items: [Item], space: Space) -> List<Slot>? {
   claim if result is some(slots) { is_wrapping(slots, items, space) }
+  claim if result is some(slots) { trims_longest_first(slots, items) }
   claim every other: [Slot] {
     if is_wrapping(other, items, space) { result is not none }
   }
@@ -53,6 +54,7 @@ pub fn wrap(items: [Item], space: Space) -> List<Slot>? {
     invariant is_wrapping(slots, items[..slots.size], space)
     invariant every slot in slots { slot.row < row }
     invariant spares(slots, items[..slots.size], cap)
+    invariant trims_longest_first(slots, items[..slots.size])
 
     // What's left always fits in the rows that are left.
     invariant slots.size >= (tight_ends.get(space.max_rows - row) else 0)
@@ -132,7 +134,7 @@ fn row_ends(items: [Item], cap: Width, space: Space) -> List<Size>? {
 fn fill_row(items: [Item], row: Size, space: Space) -> List<Slot> {
   proved require fits_in_row(items, 0, space), row < space.max_rows
 
-  claim is_wrapping(result, items, space)
+  claim is_wrapping(result, items, space) and trims_longest_first(result, items)
   claim every slot in result { slot.row == row }
   claim every floor in 0..=space.width {
     if fits_in_row(items, floor, space) { spares(result, items, floor) }
@@ -153,6 +155,12 @@ fn fill_row(items: [Item], row: Size, space: Space) -> List<Slot> {
   for at, item in items {
     invariant x >= 0 and spare >= 0
     invariant slots.size == at and spares(slots, items[..at], cap)
+    invariant trims_longest_first(slots, items[..at])
+    invariant every i, slot in slots {
+      slot.width <= max(items[i].shortest, cap + 1)
+        and if spare > 0 and slot.width < items[i].full { slot.width > cap }
+    }
+
     invariant x + span(items[at..], cap, space) + spare == space.width + space.gap
     invariant every slot in slots { slot.row == row and slot.x + slot.width + space.gap <= x }
 
@@ -209,6 +217,20 @@ pub spec fn is_wrapping(slots: [Slot], items: [Item], space: Space) -> Bool {
     and every i, slot in slots {
       every j in 0..i { comes_before(slots[j], slot, space) }
     }
+}
+
+// Whether nothing that could be trimmed further is wider than a trimmed item in its row, except by
+// one unit if it comes first.
+pub spec fn trims_longest_first(slots: [Slot], items: [Item]) -> Bool {
+  slots.size == items.size and every i, trimmed in slots {
+    every j, other in slots {
+      if other.row == trimmed.row
+          and trimmed.width < items[i].full
+          and other.width > items[j].shortest {
+        other.width <= trimmed.width + (if j < i { 1 } else { 0 })
+      }
+    }
+  }
 }
 
 // Whether no item is trimmed to less than the floor.
