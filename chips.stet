@@ -52,7 +52,10 @@ pub fn layout(
   }
 
   claim if succeeds { result.hides_in_order(chips, space) }
-  claim if succeeds { result.fits(chips, space, field_width) }
+  claim if succeeds {
+    result.fits(chips, space, field_width) and result.is_packed(space)
+  }
+
   claim if succeeds { result.trims_longest_first(chips) }
   claim if succeeds and result.counter is some(counter) {
     counter.slot.width == measure_counter(counter.count)
@@ -194,10 +197,6 @@ fn has_room(chips: [Chip], order: [Size], shown: Size, tail: Tail, space: Space)
     }
   }
 
-  prove if shown == 0 and items.size == 1 {
-    is_wrapping([Slot { row: 0, x: 0, width: items[0].full }], items, space)
-  }
-
   rows.fits(items, space)
 }
 
@@ -212,6 +211,7 @@ fn arrange(chips: [Chip], order: [Size], shown: Size, tail: Tail, space: Space) 
 
   claim if result is some(found) { found.hides_in_order(chips, space) }
   claim if result is some(found) { found.fits(chips, space, tail.field_width) }
+  claim if result is some(found) { found.is_packed(space) }
   claim if result is some(found) { found.trims_longest_first(chips) }
   claim if result is some(found) and found.counter is some(counter) {
     counter.count == chips.size - shown and tail.counter_width == counter.slot.width
@@ -255,10 +255,6 @@ fn arrange(chips: [Chip], order: [Size], shown: Size, tail: Tail, space: Space) 
     if other.makes_room(chips, shown, tail, space) {
       is_wrapping(other.slots(indexes, tail, space), items, space)
     }
-  }
-
-  prove if shown == 0 and items.size == 1 {
-    is_wrapping([Slot { row: 0, x: 0, width: items[0].full }], items, space)
   }
 
   slots = try rows.wrap(items, space)
@@ -426,6 +422,14 @@ pub spec fn Layout.ends_last_row(self, slot: Slot, space: Space) -> Bool {
   slot.row == @row_count - 1
     and is_inside(slot, space)
     and every placed in @visible { comes_before(placed.slot, slot, space) }
+}
+
+// Each row starts at its edge, neighbors are exactly one gap apart, and no row is empty.
+pub spec fn Layout.is_packed(self, space: Space) -> Bool {
+  slots = @visible.map(placed => placed.slot)
+    + (if @counter is some(counter) { [counter.slot] } else { [] })
+    + if @field is some(field) { [field] } else { [] }
+  rows.is_packed(slots, space) and @row_count == rows.rows_used(slots)
 }
 
 // A chip that's wider than a trimmed one in its row is at its shortest, or else comes first and has

@@ -21,10 +21,14 @@ pub data Item { full: Width, shortest: Width } where shortest <= full
 
 // Returns a slot for each item, or none if they don't all fit even at their shortest.
 pub fn wrap(items: [Item], space: Space) -> List<Slot>? {
-  claim if result is some(slots) { is_wrapping(slots, items, space) }
+  claim if result is some(slots) { is_wrapping(slots, items, space) and is_packed(slots, space) }
   claim if result is some(slots) { trims_longest_first(slots, items) }
   claim every other: [Slot] {
     if is_wrapping(other, items, space) { result is not none }
+  }
+
+  claim if items.size <= 1 and (every item in items { item.shortest <= space.width }) {
+    result is not none
   }
 
   // No item is trimmed below a width that some wrapping trims none below.
@@ -53,6 +57,7 @@ pub fn wrap(items: [Item], space: Space) -> List<Slot>? {
     invariant 0 <= row <= space.max_rows and row <= slots.size <= items.size
     invariant is_wrapping(slots, items[..slots.size], space)
     invariant every slot in slots { slot.row < row }
+    invariant is_packed(slots, space) and rows_used(slots) == row
     invariant spares(slots, items[..slots.size], cap)
     invariant trims_longest_first(slots, items[..slots.size])
 
@@ -91,6 +96,10 @@ fn row_ends(items: [Item], cap: Width, space: Space) -> List<Size>? {
 
   claim every other: [Slot] {
     if is_wrapping(other, items, space) and spares(other, items, cap) { result is not none }
+  }
+
+  claim if cap == 0 and items.size <= 1 and (every item in items { item.shortest <= space.width }) {
+    result is not none
   }
 
   claim if result is not none {
@@ -136,6 +145,10 @@ fn fill_row(items: [Item], row: Size, space: Space) -> List<Slot> {
 
   claim is_wrapping(result, items, space) and trims_longest_first(result, items)
   claim every slot in result { slot.row == row }
+  claim every i, slot in result {
+    slot.x == if i == 0 { 0 } else { next_x(result[i - 1], space) }
+  }
+
   claim every floor in 0..=space.width {
     if fits_in_row(items, floor, space) { spares(result, items, floor) }
   }
@@ -154,6 +167,11 @@ fn fill_row(items: [Item], row: Size, space: Space) -> List<Slot> {
   var slots = List<Slot>(), x = 0
   for at, item in items {
     invariant x >= 0 and spare >= 0
+    invariant x == if slots.last() is some(last) { next_x(last, space) } else { 0 }
+    invariant every i, slot in slots {
+      slot.x == if i == 0 { 0 } else { next_x(slots[i - 1], space) }
+    }
+
     invariant slots.size == at and spares(slots, items[..at], cap)
     invariant trims_longest_first(slots, items[..at])
     invariant every i, slot in slots {
@@ -217,6 +235,25 @@ pub spec fn is_wrapping(slots: [Slot], items: [Item], space: Space) -> Bool {
     and every i, slot in slots {
       every j in 0..i { comes_before(slots[j], slot, space) }
     }
+}
+
+// Whether each slot is one gap after the one before it, or else starts the next row.
+pub spec fn is_packed(slots: [Slot], space: Space) -> Bool {
+  every i, slot in slots {
+    if i == 0 {
+      slot.row == 0 and slot.x == 0
+    } else if slot.row == slots[i - 1].row {
+      slot.x == next_x(slots[i - 1], space)
+    } else {
+      slot.row == slots[i - 1].row + 1 and slot.x == 0
+    }
+  }
+}
+
+pub spec fn next_x(slot: Slot, space: Space) -> Int { slot.x + slot.width + space.gap }
+
+pub spec fn rows_used(slots: [Slot]) -> Int {
+  if slots.last() is some(last) { last.row + 1 } else { 0 }
 }
 
 // Whether nothing that could be trimmed further is wider than a trimmed item in its row, except by
