@@ -2,7 +2,7 @@
 
 pub module
 
-import ./rows { Item, comes_before, is_inside, is_wrapping, spares }
+import ./rows { Item, comes_before, ends_row, is_inside, is_wrapping, spares }
 
 part proofs/chips
 
@@ -57,6 +57,7 @@ pub fn layout(
   }
 
   claim if succeeds { result.trims_longest_first(chips) }
+  claim if succeeds { result.fills_trimmed_rows(chips, space, field_width) }
   claim if succeeds and result.counter is some(counter) {
     counter.slot.width == measure_counter(counter.count)
   }
@@ -213,6 +214,7 @@ fn arrange(chips: [Chip], order: [Size], shown: Size, tail: Tail, space: Space) 
   claim if result is some(found) { found.fits(chips, space, tail.field_width) }
   claim if result is some(found) { found.is_packed(space) }
   claim if result is some(found) { found.trims_longest_first(chips) }
+  claim if result is some(found) { found.fills_trimmed_rows(chips, space, tail.field_width) }
   claim if result is some(found) and found.counter is some(counter) {
     counter.count == chips.size - shown and tail.counter_width == counter.slot.width
   }
@@ -261,9 +263,11 @@ fn arrange(chips: [Chip], order: [Size], shown: Size, tail: Tail, space: Space) 
   prove every other: Layout {
     every floor: Width {
       if other.makes_room(chips, shown, tail, space) and other.spares(chips, floor) {
-        spares(other.slots(indexes, tail, space), items, floor) and spares(slots, items, floor)
+        spares(slots, items, floor)
       }
     }
+  } by {
+    spares_items(other, chips, indexes, items, tail, floor, space)
   }
 
   var found = Layout {
@@ -276,16 +280,20 @@ fn arrange(chips: [Chip], order: [Size], shown: Size, tail: Tail, space: Space) 
 
   prove found.visible.map(placed => placed.index) == indexes
 
-  tail_slot = slots.get(shown) else return found
-  var x = Int(tail_slot.x)
-  if tail.counter_width is some(width) {
-    found.counter = Counter { count: found.hidden.size, slot: Slot { ..tail_slot, width } }
-    x += width + space.gap
+  if slots.get(shown) is some(tail_slot) {
+    var x = Int(tail_slot.x)
+    if tail.counter_width is some(width) {
+      found.counter = Counter { count: found.hidden.size, slot: Slot { ..tail_slot, width } }
+      x += width + space.gap
+    }
+
+    if tail.field_width is not none {
+      found.field = Slot { row: tail_slot.row, x, width: space.width - x }
+    }
   }
 
-  if tail.field_width is not none {
-    found.field = Slot { row: tail_slot.row, x, width: space.width - x }
-  }
+  // The claims on trimming need a long search without this.
+  proof trims_like_items(found, chips, slots, items, tail.field_width, space)
 
   found
 }
@@ -447,6 +455,29 @@ pub spec fn Layout.trims_longest_first(self, chips: [Chip]) -> Bool {
             }
     }
   }
+}
+
+// No chip is trimmed while its row has room to spare.
+pub spec fn Layout.fills_trimmed_rows(
+  self,
+  chips: [Chip],
+  space: Space,
+  field_width: Width?,
+) -> Bool {
+  every placed in @visible {
+    placed.index < chips.size
+      and if placed.slot.width < chips[placed.index].full_width {
+        @is_row_full(placed.slot.row, space, field_width)
+      }
+  }
+}
+
+// The field always runs to the end of its row, so it fills one only if it has no more than it asked
+// for.
+pub spec fn Layout.is_row_full(self, row: Size, space: Space, field_width: Width?) -> Bool {
+  (any placed in @visible { ends_row(placed.slot, row, space) })
+    or (@counter is some(counter) and ends_row(counter.slot, row, space))
+    or (@field is some(field) and field.row == row and field_width == field.width)
 }
 
 // Whether no chip is trimmed to less than the floor.

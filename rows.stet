@@ -23,6 +23,7 @@ pub data Item { full: Width, shortest: Width } where shortest <= full
 pub fn wrap(items: [Item], space: Space) -> List<Slot>? {
   claim if result is some(slots) { is_wrapping(slots, items, space) and is_packed(slots, space) }
   claim if result is some(slots) { trims_longest_first(slots, items) }
+  claim if result is some(slots) { fills_trimmed_rows(slots, items, space) }
   claim every other: [Slot] {
     if is_wrapping(other, items, space) { result is not none }
   }
@@ -60,6 +61,7 @@ pub fn wrap(items: [Item], space: Space) -> List<Slot>? {
     invariant is_packed(slots, space) and rows_used(slots) == row
     invariant spares(slots, items[..slots.size], cap)
     invariant trims_longest_first(slots, items[..slots.size])
+    invariant fills_trimmed_rows(slots, items[..slots.size], space)
 
     // What's left always fits in the rows that are left.
     invariant slots.size >= (tight_ends.get(space.max_rows - row) else 0)
@@ -144,6 +146,7 @@ fn fill_row(items: [Item], row: Size, space: Space) -> List<Slot> {
   proved require fits_in_row(items, 0, space), row < space.max_rows
 
   claim is_wrapping(result, items, space) and trims_longest_first(result, items)
+  claim fills_trimmed_rows(result, items, space)
   claim every slot in result { slot.row == row }
   claim every i, slot in result {
     slot.x == if i == 0 { 0 } else { next_x(result[i - 1], space) }
@@ -167,6 +170,8 @@ fn fill_row(items: [Item], row: Size, space: Space) -> List<Slot> {
   var slots = List<Slot>(), x = 0
   for at, item in items {
     invariant x >= 0 and spare >= 0
+    invariant cap == space.width
+      or spare <= span(items[at..], cap + 1, space) - span(items[at..], cap, space)
     invariant x == if slots.last() is some(last) { next_x(last, space) } else { 0 }
     invariant every i, slot in slots {
       slot.x == if i == 0 { 0 } else { next_x(slots[i - 1], space) }
@@ -187,6 +192,10 @@ fn fill_row(items: [Item], row: Size, space: Space) -> List<Slot> {
     slots.push(Slot { row, x, width })
     spare -= extra
     x += width + space.gap
+  }
+
+  prove if cap < space.width {
+    slots.last() is some(last) and last.x + last.width == space.width
   }
 
   slots
@@ -268,6 +277,19 @@ pub spec fn trims_longest_first(slots: [Slot], items: [Item]) -> Bool {
       }
     }
   }
+}
+
+// Whether each row that has a trimmed item runs to the very end of the space.
+pub spec fn fills_trimmed_rows(slots: [Slot], items: [Item], space: Space) -> Bool {
+  slots.size == items.size and every i, slot in slots {
+    if slot.width < items[i].full {
+      any last in slots { ends_row(last, slot.row, space) }
+    }
+  }
+}
+
+pub spec fn ends_row(slot: Slot, row: Size, space: Space) -> Bool {
+  slot.row == row and slot.x + slot.width == space.width
 }
 
 // Whether no item is trimmed to less than the floor.

@@ -68,3 +68,50 @@ proof fn all_shown_is_valid(layout: Layout, chips: [Chip], space: Space, field_w
 
   claim Layout { ..layout, hidden: [], counter: none }.is_valid(chips, space, field_width)
 }
+
+// A floor that a layout keeps for its chips is kept by their items, and by the tail's.
+proof fn spares_items(
+  layout: Layout,
+  chips: [Chip],
+  indexes: [Size],
+  items: [Item],
+  tail: Tail,
+  floor: Width,
+  space: Space,
+) {
+  require layout.spares(chips, floor), is_wrapping(layout.slots(indexes, tail, space), items, space)
+  require every at, index in indexes {
+    index < chips.size and layout.shows(index) and items[at] == chips[index].item()
+  }
+
+  require every at in indexes.size..items.size { items[at].full == items[at].shortest }
+
+  claim spares(layout.slots(indexes, tail, space), items, floor)
+}
+
+// What wrapping claims about trimmed items is true of the chips that were given their slots.
+proof fn trims_like_items(
+  layout: Layout,
+  chips: [Chip],
+  slots: [Slot],
+  items: [Item],
+  field_width: Width?,
+  space: Space,
+) {
+  require rows.trims_longest_first(slots, items), rows.fills_trimmed_rows(slots, items, space)
+  require layout.visible.size <= slots.size
+  require every at, placed in layout.visible {
+    placed.index < chips.size
+      and placed.slot == slots[at]
+      and items[at] == chips[placed.index].item()
+      and every earlier in 0..at { layout.visible[earlier].index < placed.index }
+  }
+
+  require every at in layout.visible.size..slots.size {
+    if ends_row(slots[at], slots[at].row, space) {
+      layout.is_row_full(slots[at].row, space, field_width)
+    }
+  }
+
+  claim layout.trims_longest_first(chips) and layout.fills_trimmed_rows(chips, space, field_width)
+}
