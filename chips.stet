@@ -108,8 +108,6 @@ pub fn layout(
     if other.shows_all(chips) and other.fits(chips, space, field_width) {
       Layout { ..other, hidden: [], counter: none }.makes_room(chips, chips.size, no_counter, space)
     }
-  } by {
-    all_shown_is_valid(other, chips, space, field_width)
   }
 
   if arrange(chips, order, chips.size, no_counter, space) is some(found) { return found }
@@ -182,7 +180,6 @@ fn has_room(chips: [Chip], order: [Size], shown: Size, tail: Tail, space: Space)
   }
 
   indexes = order[..shown].sorted()
-  prove are_ascending_indexes(indexes, chips.size)
   prove every other: Layout {
     if other.makes_room(chips, shown, tail, space) {
       every index in indexes { other.shows(index) }
@@ -192,12 +189,6 @@ fn has_room(chips: [Chip], order: [Size], shown: Size, tail: Tail, space: Space)
   }
 
   items = items_to_wrap(chips, indexes, tail, space) else return false
-  prove every other: Layout {
-    if other.makes_room(chips, shown, tail, space) {
-      is_wrapping(other.slots(indexes, tail, space), items, space)
-    }
-  }
-
   rows.fits(items, space)
 }
 
@@ -240,8 +231,6 @@ fn arrange(chips: [Chip], order: [Size], shown: Size, tail: Tail, space: Space) 
   indexes = order[..shown].sorted()
   hidden = order[shown..].sorted()
   prove are_ascending_indexes(indexes, chips.size) and are_ascending_indexes(hidden, chips.size)
-  prove every at, index in order { indexes.has(index) == (at < shown) }
-  prove every at, index in order { hidden.has(index) == (at >= shown) }
   prove every index in 0..chips.size { indexes.has(index) != hidden.has(index) }
 
   prove every other: Layout {

@@ -32,7 +32,7 @@ pub fn wrap(items: [Item], space: Space) -> List<Slot>? {
     result is not none
   }
 
-  // No item is trimmed below a width that some wrapping trims none below.
+  // If some wrapping trims nothing below a certain width, then neither does this one.
   claim every other: [Slot] {
     every floor: Width {
       if result is some(slots)
@@ -56,12 +56,12 @@ pub fn wrap(items: [Item], space: Space) -> List<Slot>? {
   var slots = List<Slot>(), row = 0
   while slots.size < items.size {
     invariant 0 <= row <= space.max_rows and row <= slots.size <= items.size
-    invariant is_wrapping(slots, items[..slots.size], space)
     invariant every slot in slots { slot.row < row }
     invariant is_packed(slots, space) and rows_used(slots) == row
+
+    // The rows so far keep the rules, and none is trimmed below the cap.
+    invariant is_wrapping(slots, items[..slots.size], space)
     invariant spares(slots, items[..slots.size], cap)
-    invariant trims_longest_first(slots, items[..slots.size])
-    invariant fills_trimmed_rows(slots, items[..slots.size], space)
 
     // What's left always fits in the rows that are left.
     invariant slots.size >= (tight_ends.get(space.max_rows - row) else 0)
@@ -90,6 +90,7 @@ pub fn fits(items: [Item], space: Space) -> Bool { row_ends(items, 0, space) is 
 // Packs the rows as tightly as it can, from the last one up, and returns where each of them ends in
 // that order. Returns none if the items don't fit at this cap.
 fn row_ends(items: [Item], cap: Width, space: Space) -> List<Size>? {
+  // `wrap` can only reason about the caps that its search tried if these calls are known to return.
   claim never panics
   claim terminates
   claim if result is some(ends) {
@@ -110,10 +111,9 @@ fn row_ends(items: [Item], cap: Width, space: Space) -> List<Size>? {
 
   var ends = List<Size>(), end = items.size
   while end > 0 {
-    invariant 0 <= end <= items.size and ends.size <= space.max_rows
-    invariant ends.size <= items.size - end
+    // The items from `end` on are in rows that fit, and none of those rows is empty.
     invariant are_row_ends(ends, end, items, cap, space)
-    invariant every i in end..items.size { items[i].shortest <= space.width }
+    invariant ends.size <= items.size - end
 
     // No other wrapping gets more items into the last rows.
     invariant every other: [Slot] {

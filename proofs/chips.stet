@@ -53,20 +53,13 @@ proof fn shows_first(layout: Layout, order: [Size], chips: [Chip], space: Space)
   shown = layout.visible.map(placed => placed.index)
   prove every at in 0..layout.visible.size { layout.shows(order[at]) } by {
     if not shown.has(order[at]) {
-      prove layout.hidden.has(order[at])
-      prove every index in shown { outlasts(index, order[at], chips, space) }
-      prove every later in at..order.size { not outlasts(order[later], order[at], chips, space) }
       prove every index in shown { order.has(index) }
+
+      // Every visible chip outlasts this hidden one, but too few come before it.
       prove every index in shown { order[..at].has(index) }
       pigeonhole(shown, index => index, order[..at])
     }
   }
-}
-
-proof fn all_shown_is_valid(layout: Layout, chips: [Chip], space: Space, field_width: Width?) {
-  require layout.shows_all(chips), layout.fits(chips, space, field_width)
-
-  claim Layout { ..layout, hidden: [], counter: none }.is_valid(chips, space, field_width)
 }
 
 // A floor that a layout keeps for its chips is kept by their items, and by the tail's.

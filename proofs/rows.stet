@@ -30,11 +30,9 @@ proof fn still_fits(items: [Item], from: Int, start: Int, end: Int, cap: Width, 
   require 0 <= from <= start <= end <= items.size, fits_in_row(items[from..end], cap, space)
 
   claim fits_in_row(items[start..end], cap, space)
-
-  prove items[from..end] == items[from..start] + items[start..end]
 }
 
-// Items that share a row in some wrapping take no more of it at a cap that it spares.
+// Items that share a row in a wrapping that trims none below the cap also fit there at that cap.
 proof fn same_row_fits(
   slots: [Slot],
   items: [Item],
