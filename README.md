@@ -63,36 +63,63 @@ less than a chip's full width, shorten its label to match.
 ## How it decides
 1. **Wrap.** Chips keep their full width while there are rows to spare. One that's wider than a row
    is trimmed to the row.
-2. **Trim.** The longest chips are trimmed first, and none below its `shortest_width`. A chip whose
-   shortest width is over its full one keeps its full one.
+2. **Trim.** The longest chips are trimmed first, and none below its `shortest_width`. A long chip
+   stays whole if trimming it wouldn't help the crowded row. A chip whose shortest width is over its
+   full one keeps its full one.
 3. **Hide.** Optional chips are hidden from the end, and then required ones, until the rest fit with
    the counter for that number. A chip that no row can hold goes first among its kind. The chips
    that stay get back any room that's left. A larger number may have a narrower counter, as "ten"
    is narrower than "three".
 
 The call fails with `TooNarrow.for_field` if the field is wider than a row, and with
-`TooNarrow.for_counter` if the counter can't fit however many chips are hidden.
+`TooNarrow.for_counter` if the counter can't fit however many chips are hidden in that order.
 
 The counter is measured at most once for each number, and not at all if every chip fits. Laying out
 200,000 chips takes 15 to 55 ms (test/large.stet).
 
 ## What's proved
-For all chips and spaces, and any counter whose width depends only on its number:
+These are the claims on `layout` in chips.stet. They hold for all chips and spaces, and for any
+counter whose width depends only on its number (proved.stet). They assume that std does what it
+says.
+
+**Positions**
 - Each chip is either visible or hidden, and both lists keep your order.
 - There's a counter exactly when a chip is hidden, and it shows how many are.
 - The counter has the width that you measured, and the field at least the width that you asked for.
   Both are inside the last row, after every chip, and the field runs to the row's end.
-- Nothing overlaps, comes closer than the gap, sticks out of its row or goes below `max_rows`.
-- No chip is wider than its full width, or trimmed below its shortest.
+- Nothing overlaps, sticks out of its row or goes below `max_rows`.
+- Each row starts at its edge, neighbors are exactly one gap apart, and no row is empty.
+
+**Hiding**
 - If there's any way to show every chip in order, with the field and with trimming, then the call
   succeeds and there's no counter.
-- If a required chip is hidden, so is every optional one.
-- The call fails only if the field is wider than a row, or if the counter for all the chips doesn't
-  fit in an empty row along with the field.
+- Chips are hidden in the order given above. So if a required chip is hidden, so is every optional
+  one.
+- No layout that hides chips in that order hides fewer, however it wraps and trims them. One that
+  chose other chips to hide might.
+
+**Trimming**
+- No chip is wider than its full width, or trimmed below its shortest.
+- If the visible chips could be laid out with none trimmed below some width, then none is. So if
+  they could all be whole, they are.
+- A chip that's wider than a trimmed one in its row is at its shortest, or else comes first and has
+  just one unit more. That's where the units go that can't be shared evenly.
+- A row that has a trimmed chip has no room to spare, and a field there gets just what it asked for.
+
+**Failing**
+- The call fails with `for_field` exactly when the field is wider than a row.
+- It fails with `for_counter` only if no number of chips, hidden in that order, gives a layout.
 - The call ends and doesn't panic, provided that the same is true of your function.
 
 ## What's only tested
-These are compared with a slow model that tries every way to break the rows (tests/model.tests):
-- Which chips are hidden, and that hiding stops at the first number that fits.
-- The longest chips are trimmed first, and no further than they need to be.
-- Neighbors are exactly one gap apart, and no row is left empty.
+The claims don't say where the rows break, or how often your function is called. These are checked
+on random cases of up to nine chips, and on every mix of three from a small set, with a slow model
+that works out every slot (tests/model.tests):
+- Early rows keep their chips at full width for as long as the later rows can hold the rest without
+  harder trimming.
+- While there are rows to spare, only a chip that's wider than a row is trimmed.
+- The counter is measured once at most for each number, only for numbers from 1 to the number of
+  chips, and not at all if every chip fits.
+
+test/large.stet lays out 200,000 chips and checks how many show. The times above were measured by
+hand.
