@@ -82,6 +82,14 @@ test "an optional chip that no row can hold is hidden alone" {
   expect found.picture() == ["bbb ccc ##"] and found.hidden == [0]
 }
 
+test "in a single row, a chip that can't fit beside the counter and the field is hidden alone" {
+  chips = [required(16), required(3), required(3)]
+  found = layout(chips, Space { width: each(14..23), gap: 1 }, plus, 3)
+  expect found.hidden == [0]
+  expect layout([rigid(9), rigid(3), rigid(3)], Space { width: 10, gap: 1 }, plus).picture()
+    == ["bbb ccc ##"]
+}
+
 test "a required chip that no row can hold takes the optional ones with it" {
   found = layout([required(11), rigid(3), required(3)], Space { width: 10, gap: 1 }, plus)
   expect found.picture() == ["ccc ##"] and found.hidden == [0, 1]
