@@ -79,6 +79,20 @@ pub fn layout(
     }
   }
 
+  // It never hides every chip, or fails, if anyone could have shown one alone, whichever they
+  // chose.
+  claim every other: Layout {
+    if other.visible.size == 1
+        and other.accounts_for(chips)
+        and other.hides_required_last(chips)
+        and other.fits(chips, space, field_width)
+        and (if other.counter is some(counter) {
+          counter.slot.width >= measure_counter(counter.count)
+        }) {
+      succeeds and result.visible.size > 0
+    }
+  }
+
   // Nobody who hid the same chips could have left more of the one that's trimmed the shortest. So
   // short chips are trimmed only if trimming longer ones isn't enough, and none is if all can be
   // whole.

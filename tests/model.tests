@@ -114,14 +114,24 @@ fn Case.check_measuring(self) {
   if @has_room([], 0) { expect measured == [] }
 }
 
+// Whether SPEC.md allows a layout that shows just one chip, whatever the order of hiding.
+fn Case.could_show_one(self) -> Bool {
+  indexes = List.filled_by(@all.size, index => Size(index))
+  has_required = @all.any(chip => chip.is_required)
+  indexes.any(shown => {
+    @all[shown].is_required == has_required and @has_room(indexes.filter(at => at != shown), 0)
+  })
+}
+
 fn Case.check(self) {
   @check_measuring()
   found = chips.layout(@all, @space, count => @counter_widths[count], @field_width) catch e {
-    expect @expected_hidden() is none
+    expect @expected_hidden() is none and not @could_show_one()
     expect (e is :for_field) == (@field_width is some(width) and width > @space.width)
     return
   }
 
+  if found.visible.is_empty() { expect not @could_show_one() }
   expect @expected_hidden() == found.hidden
   indexes = List.filled_by(@all.size, index => Size(index))
   expect found.visible.map(placed => placed.index) == indexes.filter(at => not found.hidden.has(at))
