@@ -67,9 +67,10 @@ less than a chip's full width, shorten its label to match.
    stays whole if trimming it wouldn't help the crowded row. A chip whose shortest width is over its
    full one keeps its full one.
 3. **Hide.** Optional chips are hidden from the end, and then required ones, until the rest fit with
-   the counter for that number. A chip that no row can hold goes first among its kind. The chips
-   that stay get back any room that's left. A larger number may have a narrower counter, as "ten"
-   is narrower than "three".
+   the counter for that number. A chip that no row can hold goes first among its kind. If there's
+   only one row, next go the chips that wouldn't fit in it even alone, beside the field and the
+   counter for all the others. The chips that stay get back any room that's left. A larger number
+   may have a narrower counter, as "ten" is narrower than "three".
 
 The call fails with `TooNarrow.for_field` if the field is wider than a row, and with
 `TooNarrow.for_counter` if the counter can't fit however many chips are hidden in that order.
@@ -97,6 +98,8 @@ says.
   one.
 - No layout that hides chips in that order hides fewer, however it wraps and trims them. One that
   chose other chips to hide might.
+- If some chip could show alone, then the call succeeds and shows at least one chip. Where there are
+  required chips, only those count.
 
 **Trimming**
 - No chip is wider than its full width, or trimmed below its shortest.

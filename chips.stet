@@ -37,6 +37,10 @@ pub type TooNarrow = for_field | for_counter
 // What follows the chips. It wraps as one item, which keeps the counter in the last row.
 type Tail { counter_width: Width?, field_width: Width? }
 
+// Every chip's index, from the last one to be hidden to the first. `room` is the most width that
+// any chip could show at.
+type KeepingOrder { indexes: List<Size>, room: Int }
+
 // Wraps the chips, trims the longest if they don't fit, and hides some if they still don't.
 // `measure_counter` returns the width of the counter for a number of hidden chips. `field_width` is
 // the least that the typing field needs, or none if there's no field.
@@ -46,12 +50,20 @@ pub fn layout(
   measure_counter: fn(Size) -> Width,
   field_width: Width? = none,
 ) -> Layout fails TooNarrow {
+  // The most width that a chip could show at. A single row has to hold the counter for all the
+  // other chips too, and the field.
+  spec room = if space.max_rows == 1 and chips.size > 1 {
+    room_left(measure_counter(chips.size - 1), field_width, space) - space.gap
+  } else {
+    Int(space.width)
+  }
+
   claim terminates
   claim if succeeds {
     result.accounts_for(chips) and result.hides_required_last(chips)
   }
 
-  claim if succeeds { result.hides_in_order(chips, space) }
+  claim if succeeds { result.hides_in_order(chips, room, space) }
   claim if succeeds {
     result.fits(chips, space, field_width) and result.is_packed(space)
   }
@@ -71,7 +83,7 @@ pub fn layout(
 
   // Nobody who hid chips in the same order could have hidden fewer, or succeeded where this fails.
   claim every other: Layout {
-    if other.is_valid(chips, space, field_width)
+    if other.is_valid(chips, room, space, field_width)
         and (if other.counter is some(counter) {
           counter.slot.width >= measure_counter(counter.count)
         }) {
@@ -82,10 +94,7 @@ pub fn layout(
   // It never hides every chip, or fails, if anyone could have shown one alone, whichever they
   // chose.
   claim every other: Layout {
-    if other.visible.size == 1
-        and other.accounts_for(chips)
-        and other.hides_required_last(chips)
-        and other.fits(chips, space, field_width)
+    if other.shows_one(chips, space, field_width)
         and (if other.counter is some(counter) {
           counter.slot.width >= measure_counter(counter.count)
         }) {
@@ -99,7 +108,7 @@ pub fn layout(
   claim every other: Layout {
     every floor: Width {
       if succeeds
-          and other.is_valid(chips, space, field_width)
+          and other.is_valid(chips, room, space, field_width)
           and other.hidden == result.hidden
           and other.counter?.slot.width == result.counter?.slot.width
           and other.spares(chips, floor) {
@@ -115,16 +124,40 @@ pub fn layout(
   }
 
   if field_width is some(width) and width > space.width { fail :for_field }
-  order = keeping_order(chips, space)
 
+  // The order makes no difference while nothing is hidden, so the counter isn't measured for it.
+  any_order = keeping_order(chips, space.width, space)
   no_counter = Tail { counter_width: none, field_width }
   prove every other: Layout {
     if other.shows_all(chips) and other.fits(chips, space, field_width) {
-      Layout { ..other, hidden: [], counter: none }.makes_room(chips, chips.size, no_counter, space)
+      Layout { ..other, hidden: [], counter: none }.makes_room(
+        chips, any_order, chips.size, no_counter, space,
+      )
     }
   }
 
-  if arrange(chips, order, chips.size, no_counter, space) is some(found) { return found }
+  if arrange(chips, any_order, chips.size, no_counter, space) is some(found) { return found }
+
+  // In a single row, a chip has to fit beside the field and the counter for all the other chips.
+  lone_width: Width = if chips.size > 1 { measure_counter(chips.size - 1) } else { 0 }
+  field_span = if field_width is some(width) { space.gap + width } else { 0 }
+  order = if space.max_rows == 1 and chips.size > 1 {
+    keeping_order(chips, space.width - (space.gap + lone_width + field_span), space)
+  } else {
+    any_order
+  }
+
+  prove every other: Layout {
+    if other.shows_one(chips, space, field_width)
+        and other.counter is some(counter)
+        and counter.slot.width >= lone_width {
+      any alone: Layout {
+        alone.shows_one_in_order(chips, room, lone_width, space, field_width)
+      }
+    }
+  } by {
+    first_shows_alone(other, chips, order, lone_width, space, field_width)
+  }
 
   // A larger number can have a narrower counter, so a binary search could miss the best layout.
   // Instead each miss rules out what it can: `too_many` chips or more don't fit beside a counter
@@ -134,13 +167,13 @@ pub fn layout(
     invariant too_many > 0 or not tail_fits(missed_width, field_width, space)
     invariant shown > 0 or not tail_fits(measure_counter(chips.size), field_width, space)
     invariant every other: Layout {
-      if other.is_valid(chips, space, field_width) and other.counter is some(counter) {
+      if other.is_valid(chips, room, space, field_width) and other.counter is some(counter) {
         (other.visible.size < too_many or counter.slot.width < missed_width)
           and (other.visible.size < shown or counter.slot.width < measure_counter(counter.count))
       }
     }
 
-    counter_width = measure_counter(chips.size - shown)
+    counter_width = if shown == 1 { lone_width } else { measure_counter(chips.size - shown) }
     if shown >= too_many and counter_width >= missed_width { continue }
 
     tail = Tail { counter_width, field_width }
@@ -152,21 +185,22 @@ pub fn layout(
   fail :for_counter
 }
 
-// Returns every chip's index, from the last one to be hidden to the first. A chip that no row can
-// hold is hidden before others of its kind, or all the chips that follow it would be hidden too.
-fn keeping_order(chips: [Chip], space: Space) -> List<Size> {
-  claim result.size == chips.size
-  claim is_keeping_order(result, chips, space)
+// A chip that no row can hold is hidden before others of its kind, or all the chips that follow it
+// would be hidden too. So is one that needs more than the room.
+fn keeping_order(chips: [Chip], room: Int, space: Space) -> KeepingOrder {
+  claim result.room == room and is_keeping_order(result, chips, space)
 
-  indexes = List.filled_by(chips.size, index => Size(index))
-  indexes.sorted_by(
-    index => (not chips[index].is_required, chips[index].item().shortest > space.width)
-  )
+  indexes = List.filled_by(chips.size, index => Size(index)).sorted_by(index => {
+    shortest = chips[index].item().shortest
+    (not chips[index].is_required, shortest > space.width, shortest > room)
+  })
+
+  KeepingOrder { indexes, room }
 }
 
 // Given that the first `shown` chips of the keeping order don't fit before the tail, returns the
 // fewest that still don't.
-fn first_misfit(chips: [Chip], order: [Size], shown: Size, tail: Tail, space: Space) -> Size {
+fn first_misfit(chips: [Chip], order: KeepingOrder, shown: Size, tail: Tail, space: Space) -> Size {
   proved require is_keeping_order(order, chips, space), shown <= chips.size
 
   claim result <= shown
@@ -175,27 +209,27 @@ fn first_misfit(chips: [Chip], order: [Size], shown: Size, tail: Tail, space: Sp
   }
 
   claim every other: Layout {
-    if result < shown { not other.makes_room(chips, result, tail, space) }
+    if result < shown { not other.makes_room(chips, order, result, tail, space) }
   }
 
   shown.partition_point(count => has_room(chips, order, count, tail, space))
 }
 
 // Whether the first `shown` chips of the keeping order fit before the tail.
-fn has_room(chips: [Chip], order: [Size], shown: Size, tail: Tail, space: Space) -> Bool {
+fn has_room(chips: [Chip], order: KeepingOrder, shown: Size, tail: Tail, space: Space) -> Bool {
   proved require is_keeping_order(order, chips, space), shown <= chips.size
 
   claim every other: Layout {
-    if other.makes_room(chips, shown, tail, space) { result }
+    if other.makes_room(chips, order, shown, tail, space) { result }
   }
 
   claim if shown == 0 and not result {
     tail.width(space.gap) is some(width) and width > space.width
   }
 
-  indexes = order[..shown].sorted()
+  indexes = order.indexes[..shown].sorted()
   prove every other: Layout {
-    if other.makes_room(chips, shown, tail, space) {
+    if other.makes_room(chips, order, shown, tail, space) {
       every index in indexes { other.shows(index) }
     }
   } by {
@@ -207,7 +241,7 @@ fn has_room(chips: [Chip], order: [Size], shown: Size, tail: Tail, space: Space)
 }
 
 // Lays out the first `shown` chips of the keeping order, or returns none if they don't fit.
-fn arrange(chips: [Chip], order: [Size], shown: Size, tail: Tail, space: Space) -> Layout? {
+fn arrange(chips: [Chip], order: KeepingOrder, shown: Size, tail: Tail, space: Space) -> Layout? {
   proved require is_keeping_order(order, chips, space), shown <= chips.size
   proved require (tail.counter_width is none) == (shown == chips.size)
 
@@ -215,7 +249,7 @@ fn arrange(chips: [Chip], order: [Size], shown: Size, tail: Tail, space: Space) 
     found.accounts_for(chips) and found.hides_required_last(chips)
   }
 
-  claim if result is some(found) { found.hides_in_order(chips, space) }
+  claim if result is some(found) { found.hides_in_order(chips, order.room, space) }
   claim if result is some(found) { found.fits(chips, space, tail.field_width) }
   claim if result is some(found) { found.is_packed(space) }
   claim if result is some(found) { found.trims_longest_first(chips) }
@@ -225,13 +259,13 @@ fn arrange(chips: [Chip], order: [Size], shown: Size, tail: Tail, space: Space) 
   }
 
   claim every other: Layout {
-    if other.makes_room(chips, shown, tail, space) { result is not none }
+    if other.makes_room(chips, order, shown, tail, space) { result is not none }
   }
 
   claim every other: Layout {
     every floor: Width {
       if result is some(found)
-          and other.makes_room(chips, shown, tail, space)
+          and other.makes_room(chips, order, shown, tail, space)
           and other.spares(chips, floor) {
         found.spares(chips, floor)
       }
@@ -242,13 +276,13 @@ fn arrange(chips: [Chip], order: [Size], shown: Size, tail: Tail, space: Space) 
     tail.width(space.gap) is some(width) and width > space.width
   }
 
-  indexes = order[..shown].sorted()
-  hidden = order[shown..].sorted()
+  indexes = order.indexes[..shown].sorted()
+  hidden = order.indexes[shown..].sorted()
   prove are_ascending_indexes(indexes, chips.size) and are_ascending_indexes(hidden, chips.size)
   prove every index in 0..chips.size { indexes.has(index) != hidden.has(index) }
 
   prove every other: Layout {
-    if other.makes_room(chips, shown, tail, space) {
+    if other.makes_room(chips, order, shown, tail, space) {
       every index in indexes { other.shows(index) }
     }
   } by {
@@ -257,7 +291,7 @@ fn arrange(chips: [Chip], order: [Size], shown: Size, tail: Tail, space: Space) 
 
   items = try items_to_wrap(chips, indexes, tail, space)
   prove every other: Layout {
-    if other.makes_room(chips, shown, tail, space) {
+    if other.makes_room(chips, order, shown, tail, space) {
       is_wrapping(other.slots(indexes, tail, space), items, space)
     }
   }
@@ -265,7 +299,7 @@ fn arrange(chips: [Chip], order: [Size], shown: Size, tail: Tail, space: Space) 
   slots = try rows.wrap(items, space)
   prove every other: Layout {
     every floor: Width {
-      if other.makes_room(chips, shown, tail, space) and other.spares(chips, floor) {
+      if other.makes_room(chips, order, shown, tail, space) and other.spares(chips, floor) {
         spares(slots, items, floor)
       }
     }
@@ -306,8 +340,7 @@ fn items_to_wrap(chips: [Chip], indexes: [Size], tail: Tail, space: Space) -> Li
   proved require are_ascending_indexes(indexes, chips.size)
 
   claim every other: Layout {
-    if other.makes_room(chips, indexes.size, tail, space)
-        and every index in indexes { other.shows(index) } {
+    if other.holds_tail(chips, tail, space) and every index in indexes { other.shows(index) } {
       result is some(items) and is_wrapping(other.slots(indexes, tail, space), items, space)
     }
   }
@@ -347,8 +380,14 @@ TooNarrow is Shown {
 
 // Whether the layout keeps the basic rules. It may hide or trim more than it needs to, and its
 // counter may have any width.
-pub spec fn Layout.is_valid(self, chips: [Chip], space: Space, field_width: Width?) -> Bool {
-  @accounts_for(chips) and @hides_in_order(chips, space) and @fits(chips, space, field_width)
+pub spec fn Layout.is_valid(
+  self,
+  chips: [Chip],
+  room: Int,
+  space: Space,
+  field_width: Width?,
+) -> Bool {
+  @accounts_for(chips) and @hides_in_order(chips, room, space) and @fits(chips, space, field_width)
 }
 
 // Each chip is either visible or hidden, in the caller's order, and the counter counts the hidden.
@@ -383,29 +422,30 @@ pub spec fn Layout.hides_required_last(self, chips: [Chip]) -> Bool {
 }
 
 // Each visible chip outlasts each hidden one, so the number that's hidden settles which they are.
-pub spec fn Layout.hides_in_order(self, chips: [Chip], space: Space) -> Bool {
+pub spec fn Layout.hides_in_order(self, chips: [Chip], room: Int, space: Space) -> Bool {
   every index in @hidden {
-    every placed in @visible { outlasts(placed.index, index, chips, space) }
+    every placed in @visible { outlasts(placed.index, index, chips, room, space) }
   }
 }
 
 // Whether chip a is hidden only after chip b. A required chip outlasts an optional one, then one
-// that a row can hold outlasts one that no row can, and then an earlier one outlasts a later one.
-pub spec fn outlasts(a: Size, b: Size, chips: [Chip], space: Space) -> Bool {
+// that a row can hold outlasts one that no row can, then one that fits in the room outlasts one
+// that doesn't, and then an earlier one outlasts a later one.
+pub spec fn outlasts(a: Size, b: Size, chips: [Chip], room: Int, space: Space) -> Bool {
   a < chips.size
     and b < chips.size
     and if chips[a].is_required != chips[b].is_required {
       chips[a].is_required
-    } else if chips[a].fits_alone(space) != chips[b].fits_alone(space) {
-      chips[a].fits_alone(space)
+    } else if chips[a].fits_in(space.width) != chips[b].fits_in(space.width) {
+      chips[a].fits_in(space.width)
+    } else if chips[a].fits_in(room) != chips[b].fits_in(room) {
+      chips[a].fits_in(room)
     } else {
       a < b
     }
 }
 
-pub spec fn Chip.fits_alone(self, space: Space) -> Bool {
-  @full_width <= space.width or @shortest_width <= space.width
-}
+pub spec fn Chip.fits_in(self, room: Int) -> Bool { @full_width <= room or @shortest_width <= room }
 
 // The chips, the counter and the field follow each other inside the space, at widths that they
 // allow.
@@ -498,7 +538,20 @@ pub spec fn Layout.shows_all(self, chips: [Chip]) -> Bool {
   @visible.size == chips.size and every i, placed in @visible { placed.index == i }
 }
 
+// Whether the layout shows just one chip, which may be any that SPEC.md allows.
+pub spec fn Layout.shows_one(self, chips: [Chip], space: Space, field_width: Width?) -> Bool {
+  @visible.size == 1
+    and @accounts_for(chips)
+    and @hides_required_last(chips)
+    and @fits(chips, space, field_width)
+}
+
 // Whether a counter of this width, and the field if there is one, fit in an empty row.
 pub spec fn tail_fits(counter_width: Int, field_width: Width?, space: Space) -> Bool {
-  counter_width + (if field_width is some(width) { space.gap + width } else { 0 }) <= space.width
+  room_left(counter_width, field_width, space) >= 0
+}
+
+// What they leave of that row.
+pub spec fn room_left(counter_width: Int, field_width: Width?, space: Space) -> Int {
+  space.width - counter_width - if field_width is some(width) { space.gap + width } else { 0 }
 }

@@ -90,6 +90,12 @@ test "in a single row, a chip that can't fit beside the counter and the field is
     == ["bbb ccc ##"]
 }
 
+test "a chip that no row can hold goes first, even if no chip fits beside the counter for the rest" {
+  words = ["", "one", "two", "three"]
+  found = layout([rigid(9), rigid(1), rigid(1), rigid(1)], Space { width: 5 }, n => words[n].size)
+  expect found.picture() == ["bc###"]
+}
+
 test "a required chip that no row can hold takes the optional ones with it" {
   found = layout([required(11), rigid(3), required(3)], Space { width: 10, gap: 1 }, plus)
   expect found.picture() == ["ccc ##"] and found.hidden == [0, 1]
@@ -163,5 +169,5 @@ test "the counter is measured only for numbers that could be the answer, and onc
     })
   }
 
-  expect measured == [997, 998, 999]
+  expect measured == [999, 997, 998]
 }

@@ -1,21 +1,35 @@
 part of chips
 
 // Whether this has each chip's index once, and each chip outlasts those after it.
-spec fn is_keeping_order(order: [Size], chips: [Chip], space: Space) -> Bool {
-  order.size == chips.size
-    and (every index in order { index < chips.size })
-    and (every index in 0..chips.size { order.has(index) })
-    and every i, index in order {
+spec fn is_keeping_order(order: KeepingOrder, chips: [Chip], space: Space) -> Bool {
+  order.indexes.size == chips.size
+    and (every index in order.indexes { index < chips.size })
+    and (every index in 0..chips.size { order.indexes.has(index) })
+    and every i, index in order.indexes {
       every j in 0..i {
-        order[j] != index and outlasts(order[j], index, chips, space)
+        order.indexes[j] != index and outlasts(order.indexes[j], index, chips, order.room, space)
       }
     }
 }
 
-// Whether this valid layout has at least that many visible chips, and at least that wide a counter.
-spec fn Layout.makes_room(self, chips: [Chip], shown: Int, tail: Tail, space: Space) -> Bool {
-  @is_valid(chips, space, tail.field_width)
+// Whether this layout hides in that order, shows at least that many chips, and holds the tail.
+spec fn Layout.makes_room(
+  self,
+  chips: [Chip],
+  order: KeepingOrder,
+  shown: Int,
+  tail: Tail,
+  space: Space,
+) -> Bool {
+  @hides_in_order(chips, order.room, space)
     and @visible.size >= shown
+    and @holds_tail(chips, tail, space)
+}
+
+// Whether this layout places everything, with the tail's field and at least as wide a counter.
+spec fn Layout.holds_tail(self, chips: [Chip], tail: Tail, space: Space) -> Bool {
+  @accounts_for(chips)
+    and @fits(chips, space, tail.field_width)
     and if tail.counter_width is some(width) {
       @counter is some(counter) and counter.slot.width >= width
     }
@@ -44,22 +58,96 @@ spec fn Layout.slots(self, indexes: [Size], tail: Tail, space: Space) -> [Slot] 
 }
 
 // A layout that hides in order shows the start of the keeping order.
-proof fn shows_first(layout: Layout, order: [Size], chips: [Chip], space: Space) {
+proof fn shows_first(layout: Layout, order: KeepingOrder, chips: [Chip], space: Space) {
   require is_keeping_order(order, chips, space)
-  require layout.accounts_for(chips), layout.hides_in_order(chips, space)
+  require layout.accounts_for(chips), layout.hides_in_order(chips, order.room, space)
 
-  claim every at in 0..layout.visible.size { layout.shows(order[at]) }
+  claim every at in 0..layout.visible.size { layout.shows(order.indexes[at]) }
 
   shown = layout.visible.map(placed => placed.index)
-  prove every at in 0..layout.visible.size { layout.shows(order[at]) } by {
-    if not shown.has(order[at]) {
-      prove every index in shown { order.has(index) }
+  prove every at in 0..layout.visible.size { layout.shows(order.indexes[at]) } by {
+    if not shown.has(order.indexes[at]) {
+      prove every index in shown { order.indexes.has(index) }
 
       // Every visible chip outlasts this hidden one, but too few come before it.
-      prove every index in shown { order[..at].has(index) }
-      pigeonhole(shown, index => index, order[..at])
+      prove every index in shown { order.indexes[..at].has(index) }
+      pigeonhole(shown, index => index, order.indexes[..at])
     }
   }
+}
+
+spec fn Layout.shows_one_in_order(
+  self,
+  chips: [Chip],
+  room: Int,
+  counter_width: Width,
+  space: Space,
+  field_width: Width?,
+) -> Bool {
+  @visible.size == 1
+    and @is_valid(chips, room, space, field_width)
+    and @counter is some(counter)
+    and counter.slot.width == counter_width
+}
+
+// If any chip can show alone, then the first of the keeping order can.
+proof fn first_shows_alone(
+  layout: Layout,
+  chips: [Chip],
+  order: KeepingOrder,
+  counter_width: Width,
+  space: Space,
+  field_width: Width?,
+) {
+  require is_keeping_order(order, chips, space)
+  require order.room
+    == if space.max_rows == 1 and chips.size > 1 {
+      room_left(counter_width, field_width, space) - space.gap
+    } else {
+      Int(space.width)
+    }
+
+  spec is_shown = layout.shows_one(chips, space, field_width)
+    and layout.counter is some(counter)
+    and counter.slot.width >= counter_width
+
+  claim if is_shown {
+    any alone: Layout {
+      alone.shows_one_in_order(chips, order.room, counter_width, space, field_width)
+    }
+  }
+
+  if not is_shown { return }
+  first = order.indexes[0]
+  shown = layout.visible[0].index
+  prove order.indexes.has(shown) and chips[shown].fits_in(order.room)
+  prove first == shown
+    or (layout.hidden.has(first) and outlasts(first, shown, chips, order.room, space))
+  prove chips[first].fits_in(order.room) and tail_fits(counter_width, field_width, space)
+
+  width = min(chips[first].full_width, chips[first].shortest_width)
+  row = if space.max_rows == 1 { 0 } else { 1 }
+  x = if space.max_rows == 1 { width + space.gap } else { 0 }
+  field_x = x + counter_width + space.gap
+  alone = Layout {
+    visible: [Placed { index: first, slot: Slot { row: 0, x: 0, width } }],
+    hidden: List.filled_by(chips.size - 1, at => Size(if at < first { at } else { at + 1 })),
+    counter: Counter { count: chips.size - 1, slot: Slot { row, x, width: counter_width } },
+    field: if field_width is none {
+      none
+    } else {
+      Slot { row, x: field_x, width: space.width - field_x }
+    },
+    row_count: row + 1,
+  }
+
+  prove every index in 0..chips.size {
+    index == first or alone.hidden[if index < first { index } else { index - 1 }] == index
+  }
+
+  prove alone.accounts_for(chips)
+  prove every index in alone.hidden { order.indexes.has(index) }
+  prove alone.shows_one_in_order(chips, order.room, counter_width, space, field_width)
 }
 
 // A floor that a layout keeps for its chips is kept by their items, and by the tail's.

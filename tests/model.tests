@@ -42,6 +42,11 @@ fn Case.has_room(self, hidden: [Size], cap: Int) -> Bool {
   can_wrap(@widths_at(hidden, cap), @space.max_rows, @space)
 }
 
+// Whether this chip fits with all the others hidden.
+fn Case.fits_alone(self, index: Size) -> Bool {
+  @has_room(List.filled_by(@all.size, at => Size(at)).filter(at => at != index), 0)
+}
+
 fn Case.next_to_hide(self, hidden: [Size]) -> Size? {
   for is_required in [false, true] {
     var choices = List<Size>()
@@ -50,7 +55,8 @@ fn Case.next_to_hide(self, hidden: [Size]) -> Size? {
     }
 
     too_wide = choices.filter(index => least_width(@all[index]) > @space.width)
-    if (too_wide.last() else choices.last()) is some(index) { return index }
+    crowded_out = choices.filter(index => @space.max_rows == 1 and not @fits_alone(index))
+    if (too_wide.last() else crowded_out.last() else choices.last()) is some(index) { return index }
   }
 
   none
