@@ -38,6 +38,18 @@ test "chips are trimmed before any is hidden" {
   expect layout(chips, Space { width: 10, gap: 1 }, plus).picture() == ["aaa bbb ##"]
 }
 
+test "short chips stay whole if trimming a long one is enough, however crowded another row is" {
+  chips = [chip(12, 4), chip(5, 4), chip(5, 4), chip(5, 4), rigid(9), chip(10, 3)]
+  expect layout(chips, Space { width: 12, max_rows: 3 }, plus).picture()
+    == ["aaaaaaabbbbb", "cccccddddd", "eeeeeeeeefff"]
+}
+
+test "chips aren't halved while the row above them has room" {
+  chips = [chip(3, 1)] + List.filled(4, chip(10, 1))
+  expect layout(chips, Space { width: 10, max_rows: 3 }, plus).picture()
+    == ["aaabbbbbbb", "cccccccccc", "dddddeeeee"]
+}
+
 test "the chips that stay get back the room that hiding frees" {
   expect layout([chip(9, 3), rigid(8)], Space { width: 10, gap: 1 }, plus).picture()
     == ["aaaaaaa ##"]
