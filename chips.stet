@@ -117,6 +117,17 @@ pub fn layout(
     }
   }
 
+  // Nobody who hid the same chips could have made one wider by trimming only longer ones, in any
+  // row.
+  claim every other: Layout {
+    if succeeds
+        and other.is_valid(chips, room, space, field_width)
+        and other.hidden == result.hidden
+        and other.counter?.slot.width == result.counter?.slot.width {
+      not other.is_fairer_than(result)
+    }
+  }
+
   // It fails only if there's no room even with every chip hidden.
   claim (fails :for_field) == (field_width is some(width) and width > space.width)
   claim if fails :for_counter {
@@ -521,6 +532,16 @@ pub spec fn Layout.is_row_full(self, row: Size, space: Space, field_width: Width
   (any placed in @visible { ends_row(placed.slot, row, space) })
     or (@counter is some(counter) and ends_row(counter.slot, row, space))
     or (@field is some(field) and field.row == row and field_width == field.width)
+}
+
+// Whether some chip is wider here, and each chip that's narrower here still has more than that one
+// had.
+pub spec fn Layout.is_fairer_than(self, rival: Layout) -> Bool {
+  @visible.size == rival.visible.size and any i, gainer in rival.visible {
+    @visible[i].slot.width > gainer.slot.width and every j, placed in rival.visible {
+      @visible[j].slot.width >= min(placed.slot.width, gainer.slot.width + 1)
+    }
+  }
 }
 
 // Whether no chip is trimmed to less than the floor.

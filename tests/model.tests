@@ -142,6 +142,7 @@ fn Case.check(self) {
   indexes = List.filled_by(@all.size, index => Size(index))
   expect found.visible.map(placed => placed.index) == indexes.filter(at => not found.hidden.has(at))
 
+  @check_fairness(found)
   expected_slots = @expected_slots(found.hidden)
   expect found.visible.map(placed => placed.slot) == expected_slots[..found.visible.size]
   if (found.counter?.slot else found.field) is some(tail) {
@@ -195,6 +196,19 @@ fn Case.check_trimming(self, found: Layout) {
         expect other.slot.width == least_width(@all[other.index])
       }
     }
+  }
+}
+
+// No trimmed chip could have another unit, even if every longer chip were trimmed as far as that.
+fn Case.check_fairness(self, found: Layout) {
+  for at, gainer in found.visible {
+    if gainer.slot.width == @all[gainer.index].full_width { continue }
+    var widths = @widths_at(found.hidden, gainer.slot.width + 1)
+    for other, placed in found.visible {
+      if other != at { widths[other] = min(widths[other], placed.slot.width) }
+    }
+
+    expect not can_wrap(widths, @space.max_rows, @space)
   }
 }
 
