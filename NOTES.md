@@ -21,14 +21,15 @@
 4. I never see a counter when all my chips would fit without it, even if that takes trimming.
 5. Visible chips stay in my order.
 6. A required chip is hidden only after every optional one.
-7. The longest chips are trimmed first, and none below its shortest width.
+7. The longest chips are trimmed first, whatever rows they're in, and none below its shortest width.
 8. Chips are hidden in the order that README.md gives, and no more of them than that order needs.
    The call fails only if no number of them gives a layout.
+9. I never see just a counter when one of my chips could show alone without breaking rule 6.
 
 ## Other rules
 - A row that has a trimmed chip is filled exactly. Width that can't be shared evenly goes to its
   first trimmed chips, one unit each.
-- Early rows keep their chips at full width for as long as the later rows can hold the rest without
-  harder trimming, so the crowding tends to be at the bottom.
+- Where chips of the same width compete for room, the earlier one gets it, so the crowding tends to
+  be at the bottom.
 - The counter and the field wrap together, and may have the last row to themselves.
 - With no chips and no field, a layout has no rows.

@@ -63,9 +63,9 @@ less than a chip's full width, shorten its label to match.
 ## How it decides
 1. **Wrap.** Chips keep their full width while there are rows to spare. One that's wider than a row
    is trimmed to the row.
-2. **Trim.** The longest chips are trimmed first, and none below its `shortest_width`. A long chip
-   stays whole if trimming it wouldn't help the crowded row. A chip whose shortest width is over its
-   full one keeps its full one.
+2. **Trim.** The longest chips are trimmed first, and none below its `shortest_width`. That holds
+   across rows: a long chip stays whole only if trimming it wouldn't help a shorter one. A chip whose
+   shortest width is over its full one keeps its full one.
 3. **Hide.** Optional chips are hidden from the end, and then required ones, until the rest fit with
    the counter for that number. A chip that no row can hold goes first among its kind. If there's
    only one row, next go the chips that wouldn't fit in it even alone, beside the field and the
@@ -76,7 +76,9 @@ The call fails with `TooNarrow.for_field` if the field is wider than a row, and 
 `TooNarrow.for_counter` if the counter can't fit however many chips are hidden in that order.
 
 The counter is measured at most once for each number, and not at all if every chip fits. Laying out
-200,000 chips takes 15 to 55 ms (test/large.stet).
+200,000 chips takes 30 to 230 ms (test/large.stet). Trimming makes a pass over the visible chips for
+each width that they end up at, so it slows down if thousands of rows are trimmed in a fine unit. In
+64ths of a pixel, 300 trimmed rows took 30 ms, 3,000 took 2 s and 30,000 took 32 s.
 
 ## What's proved
 These are the claims on `layout` in chips.stet. They hold for all chips and spaces, and for any
@@ -103,6 +105,7 @@ says.
 
 **Trimming**
 - No chip is wider than its full width, or trimmed below its shortest.
+- No chip could be made wider by trimming only longer ones, or by breaking the rows elsewhere.
 - If the visible chips could be laid out with none trimmed below some width, then none is. So if
   they could all be whole, they are.
 - A chip that's wider than a trimmed one in its row is at its shortest, or else comes first and has
@@ -115,11 +118,11 @@ says.
 - The call ends and doesn't panic, provided that the same is true of your function.
 
 ## What's only tested
-The claims don't say where the rows break, or how often your function is called. These are checked
-on random cases of up to nine chips, and on every mix of three from a small set, with a slow model
-that works out every slot (tests/model.tests):
-- Early rows keep their chips at full width for as long as the later rows can hold the rest without
-  harder trimming.
+The claims on `layout` don't settle ties between rows, or say how often your function is called.
+These are checked on random cases of up to nine chips, and on every mix of three from a small set,
+with a slow model that works out every slot (tests/model.tests):
+- Each row takes as many chips as fit at their final widths.
+- Where chips in different rows tie, the earlier one gets the room.
 - While there are rows to spare, only a chip that's wider than a row is trimmed.
 - The counter is measured once at most for each number, only for numbers from 1 to the number of
   chips, and not at all if every chip fits.

@@ -2,7 +2,7 @@
 
 pub module
 
-import ./rows { Item, comes_before, ends_row, is_inside, is_wrapping, spares }
+import ./rows { Item, comes_before, ends_row, is_fairer_to, is_inside, is_wrapping }
 
 part proofs/chips
 
@@ -274,9 +274,18 @@ fn arrange(chips: [Chip], order: KeepingOrder, shown: Size, tail: Tail, space: S
   }
 
   claim every other: Layout {
+    if result is some(found)
+        and other.makes_room(chips, order, shown, tail, space)
+        and other.visible.size == shown {
+      not other.is_fairer_than(found)
+    }
+  }
+
+  claim every other: Layout {
     every floor: Width {
       if result is some(found)
           and other.makes_room(chips, order, shown, tail, space)
+          and other.visible.size == shown
           and other.spares(chips, floor) {
         found.spares(chips, floor)
       }
@@ -308,16 +317,6 @@ fn arrange(chips: [Chip], order: KeepingOrder, shown: Size, tail: Tail, space: S
   }
 
   slots = try rows.wrap(items, space)
-  prove every other: Layout {
-    every floor: Width {
-      if other.makes_room(chips, order, shown, tail, space) and other.spares(chips, floor) {
-        spares(slots, items, floor)
-      }
-    }
-  } by {
-    spares_items(other, chips, indexes, items, tail, floor, space)
-  }
-
   var found = Layout {
     visible: List.filled_by(shown, at => Placed { index: indexes[at], slot: slots[at] }),
     hidden,
@@ -342,6 +341,28 @@ fn arrange(chips: [Chip], order: KeepingOrder, shown: Size, tail: Tail, space: S
 
   // The claims on trimming need a long search without this.
   proof trims_like_items(found, chips, slots, items, tail.field_width, space)
+
+  prove every other: Layout {
+    if other.makes_room(chips, order, shown, tail, space) and other.visible.size == shown {
+      other.shows_same_chips(found) and not other.is_fairer_than(found)
+    }
+  } by {
+    if other.makes_room(chips, order, shown, tail, space) and other.visible.size == shown {
+      fair_like_items(found, other, chips, indexes, slots, items, tail, space)
+    }
+  }
+
+  prove every other: Layout {
+    every floor: Width {
+      if other.makes_room(chips, order, shown, tail, space)
+          and other.visible.size == shown
+          and other.spares(chips, floor) {
+        found.spares(chips, floor)
+      }
+    }
+  } by {
+    spares_if_fairest(found, other, chips, floor, tail.field_width, space)
+  }
 
   found
 }

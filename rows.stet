@@ -19,9 +19,13 @@ pub data Slot { row: Size, x: Width, width: Width }
 
 pub data Item { full: Width, shortest: Width } where shortest <= full
 
+// Where an item ends. The row isn't a Size, since `max_rows` may be any Int.
+type End { row: Int, x: Width }
+
 // Returns a slot for each item, or none if they don't all fit even at their shortest.
 pub fn wrap(items: [Item], space: Space) -> List<Slot>? {
   claim if result is some(slots) { is_wrapping(slots, items, space) and is_packed(slots, space) }
+  claim if result is some(slots) { rows_used(slots) <= items.size }
   claim if result is some(slots) { trims_longest_first(slots, items) }
   claim if result is some(slots) { fills_trimmed_rows(slots, items, space) }
   claim every other: [Slot] {
@@ -32,202 +36,178 @@ pub fn wrap(items: [Item], space: Space) -> List<Slot>? {
     result is not none
   }
 
-  // If some wrapping trims nothing below a certain width, then neither does this one.
+  // No other wrapping makes an item wider by trimming only longer ones.
   claim every other: [Slot] {
-    every floor: Width {
-      if result is some(slots)
-          and is_wrapping(other, items, space)
-          and spares(other, items, floor) {
-        spares(slots, items, floor)
-      }
+    if result is some(slots) and is_wrapping(other, items, space) {
+      every i in 0..items.size { not is_fairer_to(i, other, slots) }
     }
   }
 
   if not fits(items, space) { return none }
-  cap = space.width.partition_point(below => row_ends(items, below + 1, space) is not none)
-  prove every other: [Slot] {
-    if is_wrapping(other, items, space) and cap < space.width { not spares(other, items, cap + 1) }
-  }
 
-  tight_ends = row_ends(items, cap, space) else panic("the search only returns a cap that fits")
-
-  // A row takes what fits in it at full width, and more only if the later rows couldn't hold the
-  // rest at that cap. So nothing is trimmed to save a row that would then stay empty.
-  var slots = List<Slot>(), row = 0
-  while slots.size < items.size {
-    invariant 0 <= row <= space.max_rows and row <= slots.size <= items.size
-    invariant every slot in slots { slot.row < row }
-    invariant is_packed(slots, space) and rows_used(slots) == row
-
-    // The rows so far keep the rules, and none is trimmed below the cap.
-    invariant is_wrapping(slots, items[..slots.size], space)
-    invariant spares(slots, items[..slots.size], cap)
-
-    // What's left always fits in the rows that are left.
-    invariant slots.size >= (tight_ends.get(space.max_rows - row) else 0)
-    decreases items.size - slots.size
-
-    start = slots.size
-    natural_end = start + count_from_start(items[start..], space.width, space)
-    forced_end = tight_ends.get(space.max_rows - 1 - row) else 0
-    proof fits_at_lower_cap(items[start..natural_end], space.width, cap, space)
-    spec tight_start = tight_ends.get(space.max_rows - row) else 0
-    prove if forced_end > natural_end { fits_in_row(items[start..forced_end], cap, space) } by {
-      still_fits(items, tight_start, start, forced_end, cap, space)
+  // Each round raises the cap as far as it goes. The items that then can't have another unit are
+  // settled, by lowering their full width to what they have, and the others go on growing.
+  var growing = copy items
+  spec var least_cap = 0
+  loop {
+    invariant 0 <= least_cap <= space.width and are_settled(growing, least_cap, items)
+    invariant every other: [Slot] {
+      if is_wrapping(other, items, space) { respects_settled(other, growing, items) }
     }
 
-    prove natural_end > start
-    proof fits_at_lower_cap(items[start..max(natural_end, forced_end)], cap, 0, space)
-    slots.append(fill_row(items[start..max(natural_end, forced_end)], row, space))
-    row += 1
-  }
+    invariant fits(growing, space)
+    invariant least_cap == 0 or any earlier: [Slot] { holds(earlier, growing, least_cap, space) }
+    decreases space.width - least_cap
 
-  slots
+    cap = highest_cap(growing, space)
+    prove cap >= least_cap
+    ends = latest_ends(growing, cap, space) else panic("the search only returns a cap that fits")
+    slots = place(growing, cap, ends, space)
+    if cap == space.width {
+      proof nothing_fairer(slots, growing, least_cap, items, space)
+      proof shares_rows_fairly(slots, items, space)
+      return slots
+    }
+
+    settled = List.filled_by(items.size, at => {
+      Item {
+        ..growing[at],
+        full: if slots[at].width <= cap { slots[at].width } else { growing[at].full },
+      }
+    })
+
+    proof stays_settled(slots, growing, settled, least_cap, cap, items, space)
+    prove holds(slots, settled, 0, space)
+    growing = settled
+    spec least_cap = cap + 1
+  }
 }
 
-pub fn fits(items: [Item], space: Space) -> Bool { row_ends(items, 0, space) is not none }
+pub fn fits(items: [Item], space: Space) -> Bool { latest_ends(items, 0, space) is not none }
 
-// Packs the rows as tightly as it can, from the last one up, and returns where each of them ends in
-// that order. Returns none if the items don't fit at this cap.
-fn row_ends(items: [Item], cap: Width, space: Space) -> List<Size>? {
-  // `wrap` can only reason about the caps that its search tried if these calls are known to return.
-  claim never panics
-  claim terminates
-  claim if result is some(ends) {
-    ends.size <= space.max_rows and are_row_ends(ends, 0, items, cap, space)
+// Returns the highest cap, up to a row's width, at which the items fit.
+fn highest_cap(items: [Item], space: Space) -> Width {
+  claim result <= space.width and (result == 0 or latest_ends(items, result, space) is not none)
+  claim every other: [Slot] {
+    if result < space.width { not holds(other, items, result + 1, space) }
   }
 
+  space.width.partition_point(below => latest_ends(items, below + 1, space) is not none)
+}
+
+// Pushes the items as far toward the end of the last row as they go, and returns where each one
+// then ends. Returns none if they don't fit at this cap.
+fn latest_ends(items: [Item], cap: Width, space: Space) -> List<End>? {
+  // Claims can only reason about the caps that a search tried if these calls are known to return.
+  claim never panics
+  claim terminates
+  claim if result is some(ends) { are_ends(ends, 0, items, cap, space) }
   claim every other: [Slot] {
-    if is_wrapping(other, items, space) and spares(other, items, cap) { result is not none }
+    if holds(other, items, cap, space) {
+      result is some(ends) and every i, slot in other { ends_by(slot, ends[i]) }
+    }
   }
 
   claim if cap == 0 and items.size <= 1 and (every item in items { item.shortest <= space.width }) {
     result is not none
   }
 
-  claim if result is not none {
-    every item in items { item.shortest <= space.width }
-  }
+  var ends = List.filled(items.size, End { row: 0, x: 0 })
+  var row = space.max_rows - 1, x = Int(space.width)
+  for at, item in reverse items {
+    invariant are_ends(ends, at, items, cap, space)
+    invariant if at == items.size {
+      row == space.max_rows - 1 and x == space.width
+    } else {
+      row == ends[at].row and x == ends[at].x - items[at].width_at(cap) - space.gap
+    }
 
-  var ends = List<Size>(), end = items.size
-  while end > 0 {
-    // The items from `end` on are in rows that fit, and none of those rows is empty.
-    invariant are_row_ends(ends, end, items, cap, space)
-    invariant ends.size <= items.size - end
-
-    // No other wrapping gets more items into the last rows.
     invariant every other: [Slot] {
-      if end > 0 and is_wrapping(other, items, space) and spares(other, items, cap) {
-        other[end - 1].row < space.max_rows - ends.size
+      if holds(other, items, cap, space) {
+        every i in at..items.size { ends_by(other[i], ends[i]) }
       }
     }
 
-    count = count_from_end(items[..end], cap, space)
-    prove every other: [Slot] {
-      if count < end and is_wrapping(other, items, space) and spares(other, items, cap) {
-        other[end - count - 1].row < other[end - 1].row
-      }
-    } by {
-      if count < end {
-        same_row_fits(other, items, end - count - 1, end, cap, space)
-      }
+    width = item.width_at(cap)
+    if width > x {
+      if width > space.width or row == 0 { return none }
+      row -= 1
+      x = space.width
     }
 
-    if count == 0 or ends.size == space.max_rows { return none }
-    ends.push(end)
-    end -= count
+    ends[at] = End { row, x }
+    x -= width + space.gap
   }
 
   ends
 }
 
-// Places items that fit in one row, and trims them only as far as this row needs.
-fn fill_row(items: [Item], row: Size, space: Space) -> List<Slot> {
-  proved require fits_in_row(items, 0, space), row < space.max_rows
+// Places the items from the start of the first row. Each gets a unit over the cap if it can use
+// one, and that still leaves room for the later ones at the cap.
+fn place(items: [Item], cap: Width, ends: [End], space: Space) -> List<Slot> {
+  proved require cap <= space.width, are_ends(ends, 0, items, cap, space)
 
-  claim is_wrapping(result, items, space) and trims_longest_first(result, items)
-  claim fills_trimmed_rows(result, items, space)
-  claim every slot in result { slot.row == row }
-  claim every i, slot in result {
-    slot.x == if i == 0 { 0 } else { next_x(result[i - 1], space) }
+  claim is_packed(result, space) and are_placed(result, items, cap, space)
+  claim rows_used(result) <= items.size
+  claim every other: [Slot] {
+    if holds(other, items, cap, space) and (every i, slot in other { ends_by(slot, ends[i]) }) {
+      grew_where_possible(result, other, items, cap, space)
+    }
   }
 
-  claim every floor in 0..=space.width {
-    if fits_in_row(items, floor, space) { spares(result, items, floor) }
-  }
-
-  cap = space.width.partition_point(
-    below => count_from_start(items, below + 1, space) == items.size
-  )
-
-  prove fits_in_row(items, cap, space)
-  prove every floor in cap + 1..=space.width { not fits_in_row(items, floor, space) } by {
-    fits_at_lower_cap(items, floor, cap + 1, space)
-  }
-
-  // What's left isn't enough to raise the cap for every trimmed item, so the first ones get it.
-  var spare = space.width + space.gap - items.sum(item => item.width_at(cap) + space.gap)
-  var slots = List<Slot>(), x = 0
+  var slots = List<Slot>()
   for at, item in items {
-    invariant x >= 0 and spare >= 0
-    invariant cap == space.width
-      or spare <= span(items[at..], cap + 1, space) - span(items[at..], cap, space)
-    invariant x == if slots.last() is some(last) { next_x(last, space) } else { 0 }
-    invariant every i, slot in slots {
-      slot.x == if i == 0 { 0 } else { next_x(slots[i - 1], space) }
+    invariant slots.size == at
+      and is_packed(slots, space)
+      and are_placed(slots, items[..at], cap, space)
+    invariant if slots.last() is some(last) { last.row < at and ends_by(last, ends[at - 1]) }
+
+    // Any wrapping that's as wide so far has got at least as far.
+    invariant every other: [Slot] {
+      if holds(other, items, cap, space)
+          and slots.last() is some(last)
+          and is_as_wide(other, slots, at) {
+        ends_by(last, End {
+          row: other[at - 1].row,
+          x: min(space.width, other[at - 1].x + other[at - 1].width),
+        })
+      }
     }
 
-    invariant slots.size == at and spares(slots, items[..at], cap)
-    invariant trims_longest_first(slots, items[..at])
-    invariant every i, slot in slots {
-      slot.width <= max(items[i].shortest, cap + 1)
-        and if spare > 0 and slot.width < items[i].full { slot.width > cap }
+    invariant every other: [Slot] {
+      if holds(other, items, cap, space) and (every i, slot in other { ends_by(slot, ends[i]) }) {
+        grew_where_possible(slots, other, items, cap, space)
+      }
     }
 
-    invariant x + span(items[at..], cap, space) + spare == space.width + space.gap
-    invariant every slot in slots { slot.row == row and slot.x + slot.width + space.gap <= x }
-
-    extra = if spare > 0 and item.shortest <= cap < item.full { 1 } else { 0 }
-    width = item.width_at(cap) + extra
-    slots.push(Slot { row, x, width })
-    spare -= extra
-    x += width + space.gap
-  }
-
-  prove if cap < space.width {
-    slots.last() is some(last) and last.x + last.width == space.width
+    wider = next_slot(slots.last(), item.width_at(min(cap + 1, space.width)), space)
+    slots.push(
+      if ends_by(wider, ends[at]) {
+        wider
+      } else {
+        next_slot(slots.last(), item.width_at(cap), space)
+      }
+    )
   }
 
   slots
 }
 
-// Returns how many of the first items fit in one row.
-fn count_from_start(items: [Item], cap: Width, space: Space) -> Size {
-  claim result <= items.size and fits_in_row(items[..result], cap, space)
-  claim result == items.size or not fits_in_row(items[..result + 1], cap, space)
+// Returns a slot that follows the last one in its row, or else starts the next row.
+fn next_slot(last: Slot?, width: Width, space: Space) -> Slot {
+  proved require if last is some(slot) { slot.row < Size.largest() }
 
-  var used = 0
-  for at, item in items {
-    if used + item.width_at(cap) > space.width { return at }
-    used += item.width_at(cap) + space.gap
+  Slot { row, x, width: last_width } = last else return Slot { row: 0, x: 0, width }
+  next = x + last_width + space.gap
+  if next + width <= space.width {
+    Slot { row, x: next, width }
+  } else {
+    Slot { row: row + 1, x: 0, width }
   }
-
-  items.size
 }
 
-// Returns how many of the last items fit in one row.
-fn count_from_end(items: [Item], cap: Width, space: Space) -> Size {
-  claim result <= items.size and fits_in_row(items[items.size - result..], cap, space)
-  claim result == items.size or not fits_in_row(items[items.size - result - 1..], cap, space)
-  claim every i in items.size - result..items.size { items[i].shortest <= space.width }
-
-  var used = 0
-  for at, item in reverse items {
-    if used + item.width_at(cap) > space.width { return items.size - 1 - at }
-    used += item.width_at(cap) + space.gap
-  }
-
-  items.size
+fn ends_by(slot: Slot, end: End) -> Bool {
+  slot.row < end.row or (slot.row == end.row and slot.x + slot.width <= end.x)
 }
 
 fn Item.width_at(self, cap: Width) -> Width { max(@shortest, min(@full, cap)) }
@@ -292,9 +272,15 @@ pub spec fn ends_row(slot: Slot, row: Size, space: Space) -> Bool {
   slot.row == row and slot.x + slot.width == space.width
 }
 
-// Whether no item is trimmed to less than the floor.
-pub spec fn spares(slots: [Slot], items: [Item], floor: Int) -> Bool {
-  slots.size == items.size and every i, slot in slots { slot.width >= min(items[i].full, floor) }
+// Whether item i is wider in the other slots, and each item that's narrower there still has as much
+// as i had, or a unit more if it comes first.
+pub spec fn is_fairer_to(i: Int, other: [Slot], slots: [Slot]) -> Bool {
+  0 <= i < slots.size
+    and other.size == slots.size
+    and other[i].width > slots[i].width
+    and every j, slot in slots {
+      other[j].width >= min(slot.width, slots[i].width + (if j < i { 1 } else { 0 }))
+    }
 }
 
 pub spec fn is_inside(slot: Slot, space: Space) -> Bool {

@@ -150,24 +150,74 @@ proof fn first_shows_alone(
   prove alone.shows_one_in_order(chips, order.room, counter_width, space, field_width)
 }
 
-// A floor that a layout keeps for its chips is kept by their items, and by the tail's.
-proof fn spares_items(
+spec fn Layout.shows_same_chips(self, other: Layout) -> Bool {
+  @visible.size == other.visible.size
+    and every at, placed in @visible { placed.index == other.visible[at].index }
+}
+
+// A layout that was fairer to the same chips would give a fairer wrapping of their items.
+proof fn fair_like_items(
   layout: Layout,
+  other: Layout,
   chips: [Chip],
   indexes: [Size],
+  slots: [Slot],
   items: [Item],
   tail: Tail,
-  floor: Width,
   space: Space,
 ) {
-  require layout.spares(chips, floor), is_wrapping(layout.slots(indexes, tail, space), items, space)
+  require other.accounts_for(chips), are_ascending_indexes(indexes, chips.size)
+  require other.visible.size == indexes.size, layout.visible.size == indexes.size
+  require is_wrapping(slots, items, space),
+    is_wrapping(other.slots(indexes, tail, space), items, space)
   require every at, index in indexes {
-    index < chips.size and layout.shows(index) and items[at] == chips[index].item()
+    other.shows(index)
+      and layout.visible[at].index == index
+      and layout.visible[at].slot == slots[at]
   }
 
   require every at in indexes.size..items.size { items[at].full == items[at].shortest }
+  require every at in 0..items.size {
+    not is_fairer_to(at, other.slots(indexes, tail, space), slots)
+  }
 
-  claim spares(layout.slots(indexes, tail, space), items, floor)
+  claim other.shows_same_chips(layout) and not other.is_fairer_than(layout)
+
+  shown = other.visible.map(placed => placed.index)
+  prove every index in indexes { shown.has(index) }
+  same_indexes(indexes, shown, chips.size)
+  prove every at, placed in other.visible { placed.slot == other.slots(indexes, tail, space)[at] }
+}
+
+// An ascending list that has all of another's indexes, and no more than that many, is the same one.
+proof fn same_indexes(some_of: [Size], indexes: [Size], size: Int) {
+  require are_ascending_indexes(some_of, size), are_ascending_indexes(indexes, size)
+  require some_of.size == indexes.size, every index in some_of { indexes.has(index) }
+
+  claim some_of == indexes
+
+  prove every at in 0..indexes.size { some_of[at] >= indexes[at] }
+  prove every back in 0..indexes.size {
+    some_of[indexes.size - 1 - back] <= indexes[indexes.size - 1 - back]
+  }
+}
+
+// A layout that kept a floor which this one doesn't would be fairer to a chip that's below it.
+proof fn spares_if_fairest(
+  layout: Layout,
+  other: Layout,
+  chips: [Chip],
+  floor: Width,
+  field_width: Width?,
+  space: Space,
+) {
+  require layout.fits(chips, space, field_width)
+
+  claim if other.shows_same_chips(layout)
+      and not other.is_fairer_than(layout)
+      and other.spares(chips, floor) {
+    layout.spares(chips, floor)
+  }
 }
 
 // What wrapping claims about trimmed items is true of the chips that were given their slots.

@@ -32,6 +32,9 @@ fn main() {
   check("half hidden", names, Space { ..space, max_rows: 10_000 }, plus, 99_997)
   check("all trimmed", names, Space { ..space, max_rows: 20_001 }, plus, chip_count)
 
+  // With more rows, they're trimmed to many different widths, and each of those takes a round.
+  check("many widths", names, Space { ..space, max_rows: 30_000 }, plus, chip_count)
+
   // Required chips fill the rows, so hiding the empty ones between them never makes room.
   walls = List.filled_by(chip_count, index => {
     width = if index % 2 == 0 { 540 } else { 0 }

@@ -1,5 +1,5 @@
 // Compares the package with a slow model, which hides one chip at a time, tries every way to break
-// the rest into rows, and trims one unit at a time. It sees only what a user does.
+// the rest into rows, and widens one unit at a time. It sees only what a user does.
 import chips { Chip, Layout, Slot, Space }
 import random
 
@@ -69,42 +69,31 @@ fn Case.expected_hidden(self) -> List<Size>? {
   hidden.sorted()
 }
 
-// Returns a slot for each of `widths_at`'s widths. A row takes what fits at full width, and then
-// more until the later rows can hold the rest at the loosest cap that has room.
+// Returns a slot for each of `widths_at`'s widths. They start at their shortest, and take turns to
+// gain a unit, the narrowest first, for as long as they can be wrapped.
 fn Case.expected_slots(self, hidden: [Size]) -> List<Slot> {
-  var cap = Int(@space.width)
-  while not @has_room(hidden, cap) { cap -= 1 }
   full = @widths_at(hidden, @space.width)
-  capped = @widths_at(hidden, cap)
-  least = @widths_at(hidden, 0)
+  var widths = @widths_at(hidden, 0)
+  for turn in 0..@space.width {
+    for at in 0..widths.size {
+      if widths[at] != turn or turn == full[at] { continue }
+      widths[at] += 1
+      if not can_wrap(widths, @space.max_rows, @space) { widths[at] -= 1 }
+    }
+  }
 
-  var slots = List<Slot>(), row = 0
-  while slots.size < full.size {
-    start = slots.size
-    var end = start + 1, x = 0
-    while end < full.size and fits_in_row(full[start..end + 1], @space) { end += 1 }
-    while not can_wrap(capped[end..], @space.max_rows - row - 1, @space) { end += 1 }
-    for width in trimmed_to_fit(full[start..end], least[start..end], @space) {
-      slots.push(Slot { row, x, width })
-      x += width + @space.gap
+  var slots = List<Slot>(), row = 0, x = 0
+  for width in widths {
+    if x + width > @space.width {
+      row += 1
+      x = 0
     }
 
-    row += 1
+    slots.push(Slot { row, x, width })
+    x += width + @space.gap
   }
 
   slots
-}
-
-// Takes a unit from the widest chip that can spare one, or the last of those, until the row fits.
-fn trimmed_to_fit(full: [Int], least: [Int], space: Space) -> List<Int> {
-  var widths = copy full
-  while not fits_in_row(widths, space) {
-    choices = List.filled_by(widths.size, at => at).filter(at => widths[at] > least[at])
-    widest = choices.max_by(at => (widths[at], at)) else panic("the row fits at its shortest")
-    widths[widest] -= 1
-  }
-
-  widths
 }
 
 // Each number is measured once at most, and only if the counter could have to show it.
