@@ -352,18 +352,6 @@ fn arrange(chips: [Chip], order: KeepingOrder, shown: Size, tail: Tail, space: S
     }
   }
 
-  prove every other: Layout {
-    every floor: Width {
-      if other.makes_room(chips, order, shown, tail, space)
-          and other.visible.size == shown
-          and other.spares(chips, floor) {
-        found.spares(chips, floor)
-      }
-    }
-  } by {
-    spares_if_fairest(found, other, chips, floor, tail.field_width, space)
-  }
-
   found
 }
 

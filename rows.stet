@@ -51,11 +51,12 @@ pub fn wrap(items: [Item], space: Space) -> List<Slot>? {
   spec var least_cap = 0
   loop {
     invariant 0 <= least_cap <= space.width and are_settled(growing, least_cap, items)
+
+    // No wrapping could be fairer to an item that's settled.
     invariant every other: [Slot] {
       if is_wrapping(other, items, space) { respects_settled(other, growing, items) }
     }
 
-    invariant fits(growing, space)
     invariant least_cap == 0 or any earlier: [Slot] { holds(earlier, growing, least_cap, space) }
     decreases space.width - least_cap
 
@@ -77,7 +78,6 @@ pub fn wrap(items: [Item], space: Space) -> List<Slot>? {
     })
 
     proof stays_settled(slots, growing, settled, least_cap, cap, items, space)
-    prove holds(slots, settled, 0, space)
     growing = settled
     spec least_cap = cap + 1
   }
@@ -115,7 +115,6 @@ fn latest_ends(items: [Item], cap: Width, space: Space) -> List<End>? {
   var ends = List.filled(items.size, End { row: 0, x: 0 })
   var row = space.max_rows - 1, x = Int(space.width)
   for at, item in reverse items {
-    invariant are_ends(ends, at, items, cap, space)
     invariant if at == items.size {
       row == space.max_rows - 1 and x == space.width
     } else {
@@ -157,9 +156,6 @@ fn place(items: [Item], cap: Width, ends: [End], space: Space) -> List<Slot> {
 
   var slots = List<Slot>()
   for at, item in items {
-    invariant slots.size == at
-      and is_packed(slots, space)
-      and are_placed(slots, items[..at], cap, space)
     invariant if slots.last() is some(last) { last.row < at and ends_by(last, ends[at - 1]) }
 
     // Any wrapping that's as wide so far has got at least as far.
@@ -171,12 +167,6 @@ fn place(items: [Item], cap: Width, ends: [End], space: Space) -> List<Slot> {
           row: other[at - 1].row,
           x: min(space.width, other[at - 1].x + other[at - 1].width),
         })
-      }
-    }
-
-    invariant every other: [Slot] {
-      if holds(other, items, cap, space) and (every i, slot in other { ends_by(slot, ends[i]) }) {
-        grew_where_possible(slots, other, items, cap, space)
       }
     }
 

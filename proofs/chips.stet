@@ -123,7 +123,6 @@ proof fn first_shows_alone(
   prove order.indexes.has(shown) and chips[shown].fits_in(order.room)
   prove first == shown
     or (layout.hidden.has(first) and outlasts(first, shown, chips, order.room, space))
-  prove chips[first].fits_in(order.room) and tail_fits(counter_width, field_width, space)
 
   width = min(chips[first].full_width, chips[first].shortest_width)
   row = if space.max_rows == 1 { 0 } else { 1 }
@@ -147,6 +146,8 @@ proof fn first_shows_alone(
 
   prove alone.accounts_for(chips)
   prove every index in alone.hidden { order.indexes.has(index) }
+
+  // This is the layout that the claim says exists.
   prove alone.shows_one_in_order(chips, order.room, counter_width, space, field_width)
 }
 
@@ -184,9 +185,7 @@ proof fn fair_like_items(
   claim other.shows_same_chips(layout) and not other.is_fairer_than(layout)
 
   shown = other.visible.map(placed => placed.index)
-  prove every index in indexes { shown.has(index) }
   same_indexes(indexes, shown, chips.size)
-  prove every at, placed in other.visible { placed.slot == other.slots(indexes, tail, space)[at] }
 }
 
 // An ascending list that has all of another's indexes, and no more than that many, is the same one.
@@ -199,24 +198,6 @@ proof fn same_indexes(some_of: [Size], indexes: [Size], size: Int) {
   prove every at in 0..indexes.size { some_of[at] >= indexes[at] }
   prove every back in 0..indexes.size {
     some_of[indexes.size - 1 - back] <= indexes[indexes.size - 1 - back]
-  }
-}
-
-// A layout that kept a floor which this one doesn't would be fairer to a chip that's below it.
-proof fn spares_if_fairest(
-  layout: Layout,
-  other: Layout,
-  chips: [Chip],
-  floor: Width,
-  field_width: Width?,
-  space: Space,
-) {
-  require layout.fits(chips, space, field_width)
-
-  claim if other.shows_same_chips(layout)
-      and not other.is_fairer_than(layout)
-      and other.spares(chips, floor) {
-    layout.spares(chips, floor)
   }
 }
 

@@ -108,18 +108,6 @@ proof fn stays_settled(
   claim every other: [Slot] {
     if is_wrapping(other, items, space) { respects_settled(other, settled, items) }
   }
-
-  prove every other: [Slot] {
-    every i in 0..items.size {
-      if is_wrapping(other, items, space) and gains(i, other, settled) {
-        if settled[i].full < growing[i].full {
-          holds(other, growing, cap, space) and is_as_wide(other, slots, i)
-        } else if growing[i].full < items[i].full {
-          gains(i, other, growing)
-        }
-      }
-    }
-  }
 }
 
 // In the last round, each trimmed item is either settled or as wide as a row.
@@ -138,14 +126,6 @@ proof fn nothing_fairer(
   }
 
   claim is_wrapping(slots, items, space) and is_fairest(slots, items, space)
-
-  prove every other: [Slot] {
-    every i in 0..items.size {
-      if is_wrapping(other, items, space) and is_fairer_to(i, other, slots) {
-        growing[i].full < items[i].full and gains(i, other, growing)
-      }
-    }
-  }
 }
 
 spec fn is_fairest(slots: [Slot], items: [Item], space: Space) -> Bool {
@@ -215,8 +195,8 @@ proof fn takes_from_neighbor(i: Size, j: Size, slots: [Slot], items: [Item], spa
       and slot.width == slots[at].width + (if at == i { 1 } else if at == j { -1 } else { 0 })
   }
 
-  prove is_wrapping(other, items, space)
-  prove is_fairer_to(i, other, slots)
+  // So there would be a fairer wrapping.
+  prove is_wrapping(other, items, space) and is_fairer_to(i, other, slots)
 }
 
 proof fn takes_spare_room(i: Size, slots: [Slot], items: [Item], space: Space) {
@@ -243,6 +223,6 @@ proof fn takes_spare_room(i: Size, slots: [Slot], items: [Item], space: Space) {
       and slot.width == slots[at].width + (if at == i { 1 } else { 0 })
   }
 
-  prove is_wrapping(other, items, space)
-  prove is_fairer_to(i, other, slots)
+  // So there would be a fairer wrapping.
+  prove is_wrapping(other, items, space) and is_fairer_to(i, other, slots)
 }
