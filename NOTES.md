@@ -4,9 +4,12 @@
 - **Do the chips "fit" if they leave too little room for the typing field?** Taken as no. The field
   always gets the width that the caller asked for, so a chip may be hidden to make room for it. A
   caller who would rather squeeze the field can ask for a narrower one.
-- **What if a required chip is too wide for a row, even at its shortest?** It has to be hidden, and
+- **What if a required chip is too wide to show, even at its shortest?** It has to be hidden, and
   SPEC.md lets that happen only after every optional chip. So they are all hidden too, even if there
   is room for them.
+- **Should a wide chip be hidden, if that would let several later ones show?** Taken as no, since
+  earlier chips come first. In a row of 10 with a gap of 1, required chips of 7, 3 and 3 show the
+  first and "+2", where the other two and "+1" would fit. So a wider window can show fewer chips.
 - **What if the counter can't fit, however many chips are hidden?** SPEC.md says that it always
   fits, so there is no right layout, and the call fails. It never returns a clipped counter.
 - **Should other chips be hidden, if only that would let the counter fit?** Taken as no. Say that

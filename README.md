@@ -99,7 +99,7 @@ says.
 - Chips are hidden in the order given above. So if a required chip is hidden, so is every optional
   one.
 - No layout that hides chips in that order hides fewer, however it wraps and trims them. One that
-  chose other chips to hide might.
+  chose other chips to hide might, even among the required ones.
 - If some chip could show alone, then the call succeeds and shows at least one chip. Where there are
   required chips, only those count.
 

@@ -132,6 +132,13 @@ test "chips aren't hidden out of order, even if only that would make room for th
   expect layout([rigid(2)] + List.filled(10, rigid(1)), space, plus) fails :for_counter
 }
 
+test "a wide chip that just fits is kept, though hiding it would show more of the later ones" {
+  chips = [required(7), required(3), required(3)]
+  expect layout(chips, Space { width: 10, gap: 1 }, plus).picture() == ["aaaaaaa ##"]
+  expect layout([required(8)] + chips[1..], Space { width: 10, gap: 1 }, plus).picture()
+    == ["bbb ccc ##"]
+}
+
 test "the field takes the rest of the last row" {
   expect layout([rigid(3)], Space { width: 10, gap: 1 }, plus, 2).picture() == ["aaa ______"]
 }
