@@ -64,8 +64,8 @@ less than a chip's full width, shorten its label to match.
 1. **Wrap.** Chips keep their full width while there are rows to spare. One that's wider than a row
    is trimmed to the row.
 2. **Trim.** The longest chips are trimmed first, and none below its `shortest_width`. That holds
-   across rows: a long chip stays whole only if trimming it wouldn't help a shorter one. A chip whose
-   shortest width is over its full one keeps its full one.
+   across rows: a long chip stays whole only if trimming it wouldn't help a shorter one. A chip
+   whose shortest width is over its full one keeps its full one.
 3. **Hide.** Optional chips are hidden from the end, and then required ones, until the rest fit with
    the counter for that number. A chip that no row can hold goes first among its kind. If there's
    only one row, next go the chips that wouldn't fit in it even alone, beside the field and the
@@ -105,7 +105,8 @@ says.
 
 **Trimming**
 - No chip is wider than its full width, or trimmed below its shortest.
-- No chip could be made wider by trimming only longer ones, or by breaking the rows elsewhere.
+- However the rows were broken, no chip could be made wider without trimming another to that chip's
+  present width or less.
 - If the visible chips could be laid out with none trimmed below some width, then none is. So if
   they could all be whole, they are.
 - A chip that's wider than a trimmed one in its row is at its shortest, or else comes first and has

@@ -38,7 +38,7 @@ pub type TooNarrow = for_field | for_counter
 type Tail { counter_width: Width?, field_width: Width? }
 
 // Every chip's index, from the last one to be hidden to the first. `room` is the most width that
-// any chip could show at.
+// a chip could have if it showed alone.
 type KeepingOrder { indexes: List<Size>, room: Int }
 
 // Wraps the chips, trims the longest if they don't fit, and hides some if they still don't.
@@ -50,8 +50,8 @@ pub fn layout(
   measure_counter: fn(Size) -> Width,
   field_width: Width? = none,
 ) -> Layout fails TooNarrow {
-  // The most width that a chip could show at. A single row has to hold the counter for all the
-  // other chips too, and the field.
+  // The most width that a chip could have if it showed alone. A single row has to hold the counter
+  // for all the other chips too, and the field.
   spec room = if space.max_rows == 1 and chips.size > 1 {
     room_left(measure_counter(chips.size - 1), field_width, space) - space.gap
   } else {
