@@ -28,6 +28,7 @@ pub data Layout {
   counter: Counter?,
   field: Slot?,  // It runs to the end of the last row.
   row_count: Size,
+  start: Size = 0,  // It's the start that was used, to pass in next time.
 }
 
 // There's no layout: the field is wider than a row, or the counter can't fit (beside the field, if
@@ -39,16 +40,18 @@ type Tail { counter_width: Width?, field_width: Width? }
 
 // Every chip's index, from the last one to be hidden to the first. `room` is the most width that
 // a chip could have if it showed alone.
-type KeepingOrder { indexes: List<Size>, room: Int }
+type KeepingOrder { indexes: List<Size>, room: Int, start: Size }
 
 // Wraps the chips, trims the longest if they don't fit, and hides some if they still don't.
 // `measure_counter` returns the width of the counter for a number of hidden chips. `field_width` is
-// the least that the typing field needs, or none if there's no field.
+// the least that the typing field needs, or none if there's no field. `start` is the position
+// in the list where the view begins, and may be past the end.
 pub fn layout(
   chips: [Chip],
   space: Space,
   measure_counter: fn(Size) -> Width,
   field_width: Width? = none,
+  start: Size = 0,
 ) -> Layout fails TooNarrow {
   // The most width that a chip could have if it showed alone. A single row has to hold the counter
   // for all the other chips too, and the field.
@@ -63,7 +66,10 @@ pub fn layout(
     result.accounts_for(chips) and result.hides_required_last(chips)
   }
 
-  claim if succeeds { result.hides_in_order(chips, room, space) }
+  claim if succeeds {
+    result.start == start and result.hides_in_order(chips, room, space)
+  }
+
   claim if succeeds {
     result.fits(chips, space, field_width) and result.is_packed(space)
   }
@@ -84,6 +90,7 @@ pub fn layout(
   // Nobody who hid chips in the same order could have hidden fewer, or succeeded where this fails.
   claim every other: Layout {
     if other.is_valid(chips, room, space, field_width)
+        and other.start == start
         and (if other.counter is some(counter) {
           counter.slot.width >= measure_counter(counter.count)
         }) {
@@ -137,11 +144,11 @@ pub fn layout(
   if field_width is some(width) and width > space.width { fail :for_field }
 
   // The order makes no difference while nothing is hidden, so the counter isn't measured for it.
-  any_order = keeping_order(chips, space.width, space)
+  any_order = keeping_order(chips, space.width, start, space)
   no_counter = Tail { counter_width: none, field_width }
   prove every other: Layout {
     if other.shows_all(chips) and other.fits(chips, space, field_width) {
-      Layout { ..other, hidden: [], counter: none }.makes_room(
+      Layout { ..other, hidden: [], counter: none, start }.makes_room(
         chips, any_order, chips.size, no_counter, space,
       )
     }
@@ -153,7 +160,7 @@ pub fn layout(
   lone_width: Width = if chips.size > 1 { measure_counter(chips.size - 1) } else { 0 }
   field_span = if field_width is some(width) { space.gap + width } else { 0 }
   order = if space.max_rows == 1 and chips.size > 1 {
-    keeping_order(chips, space.width - (space.gap + lone_width + field_span), space)
+    keeping_order(chips, space.width - (space.gap + lone_width + field_span), start, space)
   } else {
     any_order
   }
@@ -163,7 +170,8 @@ pub fn layout(
         and other.counter is some(counter)
         and counter.slot.width >= lone_width {
       any alone: Layout {
-        alone.shows_one_in_order(chips, room, lone_width, space, field_width)
+        alone.start == start
+          and alone.shows_one_in_order(chips, room, lone_width, space, field_width)
       }
     }
   } by {
@@ -178,7 +186,9 @@ pub fn layout(
     invariant too_many > 0 or not tail_fits(missed_width, field_width, space)
     invariant shown > 0 or not tail_fits(measure_counter(chips.size), field_width, space)
     invariant every other: Layout {
-      if other.is_valid(chips, room, space, field_width) and other.counter is some(counter) {
+      if other.is_valid(chips, room, space, field_width)
+          and other.start == start
+          and other.counter is some(counter) {
         (other.visible.size < too_many or counter.slot.width < missed_width)
           and (other.visible.size < shown or counter.slot.width < measure_counter(counter.count))
       }
@@ -198,15 +208,20 @@ pub fn layout(
 
 // A chip that no row can hold is hidden before others of its kind, or all the chips that follow it
 // would be hidden too. So is one that needs more than the room.
-fn keeping_order(chips: [Chip], room: Int, space: Space) -> KeepingOrder {
-  claim result.room == room and is_keeping_order(result, chips, space)
+fn keeping_order(chips: [Chip], room: Int, start: Size, space: Space) -> KeepingOrder {
+  claim result.room == room and result.start == start and is_keeping_order(result, chips, space)
 
-  indexes = List.filled_by(chips.size, index => Size(index)).sorted_by(index => {
+  // The chips from the start on come first, and then the earlier ones, nearest first.
+  by_position = List.filled_by(chips.size, at => {
+    Size(if start + at < chips.size { start + at } else { chips.size - 1 - at })
+  })
+
+  indexes = by_position.sorted_by(index => {
     shortest = chips[index].item().shortest
     (not chips[index].is_required, shortest > space.width, shortest > room)
   })
 
-  KeepingOrder { indexes, room }
+  KeepingOrder { indexes, room, start }
 }
 
 // Given that the first `shown` chips of the keeping order don't fit before the tail, returns the
@@ -260,7 +275,10 @@ fn arrange(chips: [Chip], order: KeepingOrder, shown: Size, tail: Tail, space: S
     found.accounts_for(chips) and found.hides_required_last(chips)
   }
 
-  claim if result is some(found) { found.hides_in_order(chips, order.room, space) }
+  claim if result is some(found) {
+    found.start == order.start and found.hides_in_order(chips, order.room, space)
+  }
+
   claim if result is some(found) { found.fits(chips, space, tail.field_width) }
   claim if result is some(found) { found.is_packed(space) }
   claim if result is some(found) { found.trims_longest_first(chips) }
@@ -323,6 +341,7 @@ fn arrange(chips: [Chip], order: KeepingOrder, shown: Size, tail: Tail, space: S
     counter: none,
     field: none,
     row_count: if slots.last() is some(last) { last.row + 1 } else { 0 },
+    start: order.start,
   }
 
   prove found.visible.map(placed => placed.index) == indexes
@@ -444,14 +463,22 @@ pub spec fn Layout.hides_required_last(self, chips: [Chip]) -> Bool {
 // Each visible chip outlasts each hidden one, so the number that's hidden settles which they are.
 pub spec fn Layout.hides_in_order(self, chips: [Chip], room: Int, space: Space) -> Bool {
   every index in @hidden {
-    every placed in @visible { outlasts(placed.index, index, chips, room, space) }
+    every placed in @visible { outlasts(placed.index, index, chips, room, @start, space) }
   }
 }
 
 // Whether chip a is hidden only after chip b. A required chip outlasts an optional one, then one
 // that a row can hold outlasts one that no row can, then one that fits in the room outlasts one
-// that doesn't, and then an earlier one outlasts a later one.
-pub spec fn outlasts(a: Size, b: Size, chips: [Chip], room: Int, space: Space) -> Bool {
+// that doesn't. After that, those before the start go from the first on, and then the others from
+// the end.
+pub spec fn outlasts(
+  a: Size,
+  b: Size,
+  chips: [Chip],
+  room: Int,
+  start: Size,
+  space: Space,
+) -> Bool {
   a < chips.size
     and b < chips.size
     and if chips[a].is_required != chips[b].is_required {
@@ -460,8 +487,10 @@ pub spec fn outlasts(a: Size, b: Size, chips: [Chip], room: Int, space: Space) -
       chips[a].fits_in(space.width)
     } else if chips[a].fits_in(room) != chips[b].fits_in(room) {
       chips[a].fits_in(room)
+    } else if b < start {
+      b < a
     } else {
-      a < b
+      start <= a < b
     }
 }
 

@@ -190,3 +190,32 @@ test "the counter is measured only for numbers that could be the answer, and onc
 
   expect measured == [999, 997, 998]
 }
+
+// Unless a test says otherwise, what follows has chips like these in one row of 21, and a field
+// of 3.
+fn names(count: Size) -> List<Chip> { List.filled(count, chip(8, 4)) }
+
+fn view(chips: [Chip], start: Size) -> Layout {
+  layout(chips, Space { width: 21, gap: 1 }, plus, 3, start)
+}
+
+test "the view begins at the start, and earlier chips come back once the later ones all show" {
+  found = view(names(6), 2)
+  expect found.picture() == ["cccc dddd eeee ## ___"]
+  expect found.start == 2 and found.counter?.count == 3 and found.hidden == [0, 1, 5]
+
+  start: Size = each(5, 6, 99, Size.largest())
+  newest = view(names(6), start)
+  expect newest.picture() == ["dddd eeee ffff ## ___"]
+  expect newest.start == start and newest.counter?.count == 3
+}
+
+test "a chip that's too wide to show goes first, wherever the start is" {
+  var chips = names(6)
+  chips[3] = rigid(30)
+  expect view(chips, 2).picture() == ["cccc eeee ffff ## ___"]
+}
+
+test "a required chip stays, though it's before the start" {
+  expect view([required(4)] + names(5), 6).picture() == ["aaaa eeee ffff ## ___"]
+}

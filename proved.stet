@@ -8,8 +8,9 @@ pub fn layout_with_any_counter(
   space: Space,
   counter_widths: [Width],
   field_width: Width?,
+  start: Size,
 ) -> Layout {
   require counter_widths.size == all.size + 1
 
-  chips.layout(all, space, count => counter_widths[count], field_width)
+  chips.layout(all, space, count => counter_widths[count], field_width, start)
 }

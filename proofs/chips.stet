@@ -7,7 +7,8 @@ spec fn is_keeping_order(order: KeepingOrder, chips: [Chip], space: Space) -> Bo
     and (every index in 0..chips.size { order.indexes.has(index) })
     and every i, index in order.indexes {
       every j in 0..i {
-        order.indexes[j] != index and outlasts(order.indexes[j], index, chips, order.room, space)
+        order.indexes[j] != index
+          and outlasts(order.indexes[j], index, chips, order.room, order.start, space)
       }
     }
 }
@@ -21,7 +22,8 @@ spec fn Layout.makes_room(
   tail: Tail,
   space: Space,
 ) -> Bool {
-  @hides_in_order(chips, order.room, space)
+  @start == order.start
+    and @hides_in_order(chips, order.room, space)
     and @visible.size >= shown
     and @holds_tail(chips, tail, space)
 }
@@ -59,7 +61,7 @@ spec fn Layout.slots(self, indexes: [Size], tail: Tail, space: Space) -> [Slot] 
 
 // A layout that hides in order shows the start of the keeping order.
 proof fn shows_first(layout: Layout, order: KeepingOrder, chips: [Chip], space: Space) {
-  require is_keeping_order(order, chips, space)
+  require is_keeping_order(order, chips, space), layout.start == order.start
   require layout.accounts_for(chips), layout.hides_in_order(chips, order.room, space)
 
   claim every at in 0..layout.visible.size { layout.shows(order.indexes[at]) }
@@ -113,7 +115,8 @@ proof fn first_shows_alone(
 
   claim if is_shown {
     any alone: Layout {
-      alone.shows_one_in_order(chips, order.room, counter_width, space, field_width)
+      alone.start == order.start
+        and alone.shows_one_in_order(chips, order.room, counter_width, space, field_width)
     }
   }
 
@@ -122,7 +125,7 @@ proof fn first_shows_alone(
   shown = layout.visible[0].index
   prove order.indexes.has(shown) and chips[shown].fits_in(order.room)
   prove first == shown
-    or (layout.hidden.has(first) and outlasts(first, shown, chips, order.room, space))
+    or (layout.hidden.has(first) and outlasts(first, shown, chips, order.room, order.start, space))
 
   width = min(chips[first].full_width, chips[first].shortest_width)
   row = if space.max_rows == 1 { 0 } else { 1 }
@@ -138,6 +141,7 @@ proof fn first_shows_alone(
       Slot { row, x: field_x, width: space.width - field_x }
     },
     row_count: row + 1,
+    start: order.start,
   }
 
   prove every index in 0..chips.size {

@@ -4,7 +4,13 @@ import chips { Chip, Layout, Slot, Space }
 import random
 
 // counter_widths has the counter's width for each number from 0 up.
-data Case { all: List<Chip>, space: Space, counter_widths: List<Size>, field_width: Size? }
+data Case {
+  all: List<Chip>,
+  space: Space,
+  counter_widths: List<Size>,
+  field_width: Size?,
+  start: Size = 0,
+}
 
 fn fits_in_row(widths: [Int], space: Space) -> Bool {
   widths.sum() + (widths.size - 1) * space.gap <= space.width
@@ -47,6 +53,11 @@ fn Case.fits_alone(self, index: Size) -> Bool {
   @has_room(List.filled_by(@all.size, at => Size(at)).filter(at => at != index), 0)
 }
 
+// Those before the start go from the first on, and then the others from the end.
+fn Case.first_to_go(self, choices: [Size]) -> Size? {
+  if choices.first() is some(first) and first < @start { first } else { choices.last() }
+}
+
 fn Case.next_to_hide(self, hidden: [Size]) -> Size? {
   for is_required in [false, true] {
     var choices = List<Size>()
@@ -56,7 +67,10 @@ fn Case.next_to_hide(self, hidden: [Size]) -> Size? {
 
     too_wide = choices.filter(index => least_width(@all[index]) > @space.width)
     crowded_out = choices.filter(index => @space.max_rows == 1 and not @fits_alone(index))
-    if (too_wide.last() else crowded_out.last() else choices.last()) is some(index) { return index }
+    if (@first_to_go(too_wide) else @first_to_go(crowded_out) else @first_to_go(choices))
+        is some(index) {
+      return index
+    }
   }
 
   none
@@ -102,7 +116,7 @@ fn Case.check_measuring(self) {
   _ = chips.layout(@all, @space, count => {
     measured.push(count)
     @counter_widths[count]
-  }, @field_width) catch _ {}
+  }, @field_width, @start) catch _ {}
 
   expect Set.of(measured).size == measured.size
   expect measured.all(count => 1 <= count <= @all.size)
@@ -120,14 +134,20 @@ fn Case.could_show_one(self) -> Bool {
 
 fn Case.check(self) {
   @check_measuring()
-  found = chips.layout(@all, @space, count => @counter_widths[count], @field_width) catch e {
+  found = chips.layout(
+    @all,
+    @space,
+    count => @counter_widths[count],
+    @field_width,
+    @start,
+  ) catch e {
     expect @expected_hidden() is none and not @could_show_one()
     expect (e is :for_field) == (@field_width is some(width) and width > @space.width)
     return
   }
 
   if found.visible.is_empty() { expect not @could_show_one() }
-  expect @expected_hidden() == found.hidden
+  expect @expected_hidden() == found.hidden and found.start == @start
   indexes = List.filled_by(@all.size, index => Size(index))
   expect found.visible.map(placed => placed.index) == indexes.filter(at => not found.hidden.has(at))
 
@@ -233,6 +253,14 @@ fn random_case(edit rng: random.Rng) -> Case {
 test "random layouts agree with the model" (seed: u64) {
   var rng = random.new(seed)
   for _ in 0..50 { random_case(edit rng).check() }
+}
+
+test "random layouts agree with the model from any start" (seed: u64) {
+  var rng = random.new(seed)
+  for _ in 0..20 {
+    case = random_case(edit rng)
+    Case { ..case, start: rng.below(case.all.size + 3) }.check()
+  }
 }
 
 test "every small layout agrees with the model" {
