@@ -38,6 +38,9 @@ pub type TooNarrow = for_field | for_counter
 // What follows the chips. It wraps as one item, which keeps the counter in the last row.
 type Tail { counter_width: Width?, field_width: Width? }
 
+// The focused chip, which isn't trimmed below this width.
+type Focus { index: Size, width: Width }
+
 // Every chip's index, from the last one to be hidden to the first. `room` is the most width that
 // a chip could have if it showed alone.
 type KeepingOrder { indexes: List<Size>, room: Int, start: Size }
@@ -45,13 +48,15 @@ type KeepingOrder { indexes: List<Size>, room: Int, start: Size }
 // Wraps the chips, trims the longest if they don't fit, and hides some if they still don't.
 // `measure_counter` returns the width of the counter for a number of hidden chips. `field_width` is
 // the least that the typing field needs, or none if there's no field. `start` is the position
-// in the list where the view begins, and may be past the end.
+// in the list where the view begins, and may be past the end. `focus` is the position of the chip
+// that the keyboard is on.
 pub fn layout(
   chips: [Chip],
   space: Space,
   measure_counter: fn(Size) -> Width,
   field_width: Width? = none,
   start: Size = 0,
+  focus: Size? = none,
 ) -> Layout fails TooNarrow {
   // The most width that a chip could have if it showed alone. A single row has to hold the counter
   // for all the other chips too, and the field.
@@ -154,7 +159,15 @@ pub fn layout(
     }
   }
 
-  if arrange(chips, any_order, chips.size, no_counter, space) is some(found) { return found }
+  focused: Focus? = if focus is some(index) and index < chips.size {
+    Focus { index, width: 0 }
+  } else {
+    none
+  }
+
+  if arrange_around(focused, chips, any_order, chips.size, no_counter, space) is some(found) {
+    return found
+  }
 
   // In a single row, a chip has to fit beside the field and the counter for all the other chips.
   lone_width: Width = if chips.size > 1 { measure_counter(chips.size - 1) } else { 0 }
@@ -181,7 +194,8 @@ pub fn layout(
   // A larger number can have a narrower counter, so a binary search could miss the best layout.
   // Instead each miss rules out what it can: `too_many` chips or more don't fit beside a counter
   // that's at least `missed_width` wide.
-  var too_many = first_misfit(chips, order, chips.size, no_counter, space), missed_width = 0
+  var too_many = first_misfit(chips, order, chips.size, no_counter, focused, space)
+  var missed_width = 0
   for shown in reverse 0..too_many {
     invariant too_many > 0 or not tail_fits(missed_width, field_width, space)
     invariant shown > 0 or not tail_fits(measure_counter(chips.size), field_width, space)
@@ -198,8 +212,8 @@ pub fn layout(
     if shown >= too_many and counter_width >= missed_width { continue }
 
     tail = Tail { counter_width, field_width }
-    if arrange(chips, order, shown, tail, space) is some(found) { return found }
-    too_many = first_misfit(chips, order, shown, tail, space)
+    if arrange_around(focused, chips, order, shown, tail, space) is some(found) { return found }
+    too_many = first_misfit(chips, order, shown, tail, focused, space)
     missed_width = counter_width
   }
 
@@ -226,7 +240,14 @@ fn keeping_order(chips: [Chip], room: Int, start: Size, space: Space) -> Keeping
 
 // Given that the first `shown` chips of the keeping order don't fit before the tail, returns the
 // fewest that still don't.
-fn first_misfit(chips: [Chip], order: KeepingOrder, shown: Size, tail: Tail, space: Space) -> Size {
+fn first_misfit(
+  chips: [Chip],
+  order: KeepingOrder,
+  shown: Size,
+  tail: Tail,
+  focus: Focus?,
+  space: Space,
+) -> Size {
   proved require is_keeping_order(order, chips, space), shown <= chips.size
 
   claim result <= shown
@@ -238,11 +259,18 @@ fn first_misfit(chips: [Chip], order: KeepingOrder, shown: Size, tail: Tail, spa
     if result < shown { not other.makes_room(chips, order, result, tail, space) }
   }
 
-  shown.partition_point(count => has_room(chips, order, count, tail, space))
+  shown.partition_point(count => has_room(chips, order, count, tail, focus, space))
 }
 
 // Whether the first `shown` chips of the keeping order fit before the tail.
-fn has_room(chips: [Chip], order: KeepingOrder, shown: Size, tail: Tail, space: Space) -> Bool {
+fn has_room(
+  chips: [Chip],
+  order: KeepingOrder,
+  shown: Size,
+  tail: Tail,
+  focus: Focus?,
+  space: Space,
+) -> Bool {
   proved require is_keeping_order(order, chips, space), shown <= chips.size
 
   claim every other: Layout {
@@ -262,12 +290,49 @@ fn has_room(chips: [Chip], order: KeepingOrder, shown: Size, tail: Tail, space: 
     shows_first(other, order, chips, space)
   }
 
-  items = items_to_wrap(chips, indexes, tail, space) else return false
+  items = items_to_wrap(chips, indexes, tail, focus, space) else return false
   rows.fits(items, space)
 }
 
+// Returns the focus at the most width that its chip can have, with the others at their shortest.
+fn Focus.widened(
+  self,
+  chips: [Chip],
+  order: KeepingOrder,
+  shown: Size,
+  tail: Tail,
+  space: Space,
+) -> Focus {
+  extra = (chips[@index].full_width - @width).partition_point(below => {
+    has_room(chips, order, shown, tail, Focus { ..self, width: @width + below + 1 }, space)
+  })
+
+  Focus { ..self, width: @width + extra }
+}
+
+// As `arrange`, but the focused chip first takes all the width that it can.
+fn arrange_around(
+  focus: Focus?,
+  chips: [Chip],
+  order: KeepingOrder,
+  shown: Size,
+  tail: Tail,
+  space: Space,
+) -> Layout? {
+  least = focus else return arrange(chips, order, shown, tail, none, space)
+  if not has_room(chips, order, shown, tail, least, space) { return none }
+  arrange(chips, order, shown, tail, least.widened(chips, order, shown, tail, space), space)
+}
+
 // Lays out the first `shown` chips of the keeping order, or returns none if they don't fit.
-fn arrange(chips: [Chip], order: KeepingOrder, shown: Size, tail: Tail, space: Space) -> Layout? {
+fn arrange(
+  chips: [Chip],
+  order: KeepingOrder,
+  shown: Size,
+  tail: Tail,
+  focus: Focus?,
+  space: Space,
+) -> Layout? {
   proved require is_keeping_order(order, chips, space), shown <= chips.size
   proved require (tail.counter_width is none) == (shown == chips.size)
 
@@ -327,7 +392,7 @@ fn arrange(chips: [Chip], order: KeepingOrder, shown: Size, tail: Tail, space: S
     shows_first(other, order, chips, space)
   }
 
-  items = try items_to_wrap(chips, indexes, tail, space)
+  items = try items_to_wrap(chips, indexes, tail, focus, space)
   prove every other: Layout {
     if other.makes_room(chips, order, shown, tail, space) {
       is_wrapping(other.slots(indexes, tail, space), items, space)
@@ -375,7 +440,13 @@ fn arrange(chips: [Chip], order: KeepingOrder, shown: Size, tail: Tail, space: S
 }
 
 // Returns these chips and then the tail, or none if the tail is wider than a row.
-fn items_to_wrap(chips: [Chip], indexes: [Size], tail: Tail, space: Space) -> List<Item>? {
+fn items_to_wrap(
+  chips: [Chip],
+  indexes: [Size],
+  tail: Tail,
+  focus: Focus?,
+  space: Space,
+) -> List<Item>? {
   proved require are_ascending_indexes(indexes, chips.size)
 
   claim every other: Layout {
@@ -384,7 +455,7 @@ fn items_to_wrap(chips: [Chip], indexes: [Size], tail: Tail, space: Space) -> Li
     }
   }
 
-  var items = indexes.map(index => chips[index].item())
+  var items = indexes.map(index => chips[index].item(least_width(focus, index)))
   if tail.width(space.gap) is some(width) {
     if width > space.width { return none }
     items.push(Item { full: width, shortest: width })
@@ -402,8 +473,12 @@ fn Tail.width(self, gap: Width) -> Int? {
   }
 }
 
-fn Chip.item(self) -> Item {
-  Item { full: @full_width, shortest: min(@shortest_width, @full_width) }
+fn Chip.item(self, least: Width = 0) -> Item {
+  Item { full: @full_width, shortest: min(max(@shortest_width, least), @full_width) }
+}
+
+fn least_width(focus: Focus?, index: Size) -> Width {
+  if focus is some(focused) and focused.index == index { focused.width } else { 0 }
 }
 
 TooNarrow is Shown {

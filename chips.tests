@@ -191,12 +191,10 @@ test "the counter is measured only for numbers that could be the answer, and onc
   expect measured == [999, 997, 998]
 }
 
-// Unless a test says otherwise, what follows has chips like these in one row of 21, and a field
-// of 3.
 fn names(count: Size) -> List<Chip> { List.filled(count, chip(8, 4)) }
 
-fn view(chips: [Chip], start: Size) -> Layout {
-  layout(chips, Space { width: 21, gap: 1 }, plus, 3, start)
+fn view(chips: [Chip], start: Size, focus: Size? = none) -> Layout {
+  layout(chips, Space { width: 21, gap: 1 }, plus, 3, start, focus)
 }
 
 test "the view begins at the start, and earlier chips come back once the later ones all show" {
@@ -218,4 +216,21 @@ test "a chip that's too wide to show goes first, wherever the start is" {
 
 test "a required chip stays, though it's before the start" {
   expect view([required(4)] + names(5), 6).picture() == ["aaaa eeee ffff ## ___"]
+}
+
+test "the focused chip is trimmed last, and no counter comes to widen it where all the chips fit" {
+  found = view(names(3), 2, 1)
+  expect found.picture() == ["aaaa bbbbbbb cccc ___"] and found.start == 2
+  expect view(names(3), 2).picture() == ["aaaaa bbbbb ccccc ___"]
+}
+
+test "the other chips share what the focused one leaves, and the longest is trimmed first" {
+  chips = [chip(9, 1), chip(2, 1), chip(8, 1)]
+  expect view(chips, 0, 2).picture() == ["aaaaa bb cccccccc ___"]
+}
+
+test "a focus that names no chip is ignored" {
+  focus: Size = each(6, Size.largest())
+  expect view(names(6), 2, focus) == view(names(6), 2)
+  expect view([], 0, 0) == view([], 0)
 }

@@ -9,8 +9,9 @@ pub fn layout_with_any_counter(
   counter_widths: [Width],
   field_width: Width?,
   start: Size,
+  focus: Size?,
 ) -> Layout {
   require counter_widths.size == all.size + 1
 
-  chips.layout(all, space, count => counter_widths[count], field_width, start)
+  chips.layout(all, space, count => counter_widths[count], field_width, start, focus)
 }
