@@ -4,7 +4,7 @@ pub module
 
 import ./rows { Item, comes_before, ends_row, is_fairer_to, is_inside, is_wrapping }
 
-part proofs/chips
+part focus, proofs/chips
 
 must not panic
 
@@ -169,13 +169,31 @@ pub fn layout(
     return found
   }
 
+  // The counter is measured in advance for one visible chip, or for every number that could show if
+  // there's a focus to follow.
+  most_shown = if focused is none { 1 } else { max(1, most_visible(chips, space)) }
+  counter_widths =
+    List.filled_by(min(most_shown, chips.size - 1), at => measure_counter(chips.size - 1 - at))
+
   // In a single row, a chip has to fit beside the field and the counter for all the other chips.
-  lone_width: Width = if chips.size > 1 { measure_counter(chips.size - 1) } else { 0 }
+  lone_width: Width = counter_widths.first() else 0
   field_span = if field_width is some(width) { space.gap + width } else { 0 }
-  order = if space.max_rows == 1 and chips.size > 1 {
-    keeping_order(chips, space.width - (space.gap + lone_width + field_span), start, space)
+  lone_room = if space.max_rows == 1 and chips.size > 1 {
+    space.width - (space.gap + lone_width + field_span)
   } else {
+    Int(space.width)
+  }
+
+  view = if focused is some(named) {
+    follow_focus(named.index, start, chips, lone_room, counter_widths, field_width, space)
+  } else {
+    View { start, focus: none }
+  }
+
+  order = if lone_room == any_order.room and view.start == any_order.start {
     any_order
+  } else {
+    keeping_order(chips, lone_room, view.start, space)
   }
 
   prove every other: Layout {
@@ -194,7 +212,7 @@ pub fn layout(
   // A larger number can have a narrower counter, so a binary search could miss the best layout.
   // Instead each miss rules out what it can: `too_many` chips or more don't fit beside a counter
   // that's at least `missed_width` wide.
-  var too_many = first_misfit(chips, order, chips.size, no_counter, focused, space)
+  var too_many = first_misfit(chips, order, chips.size, no_counter, view.focus, space)
   var missed_width = 0
   for shown in reverse 0..too_many {
     invariant too_many > 0 or not tail_fits(missed_width, field_width, space)
@@ -208,12 +226,12 @@ pub fn layout(
       }
     }
 
-    counter_width = if shown == 1 { lone_width } else { measure_counter(chips.size - shown) }
+    counter_width = counter_widths.get(shown - 1) else measure_counter(chips.size - shown)
     if shown >= too_many and counter_width >= missed_width { continue }
 
     tail = Tail { counter_width, field_width }
-    if arrange_around(focused, chips, order, shown, tail, space) is some(found) { return found }
-    too_many = first_misfit(chips, order, shown, tail, focused, space)
+    if arrange_around(view.focus, chips, order, shown, tail, space) is some(found) { return found }
+    too_many = first_misfit(chips, order, shown, tail, view.focus, space)
     missed_width = counter_width
   }
 

@@ -193,17 +193,17 @@ test "the counter is measured only for numbers that could be the answer, and onc
 
 fn names(count: Size) -> List<Chip> { List.filled(count, chip(8, 4)) }
 
-fn view(chips: [Chip], start: Size, focus: Size? = none) -> Layout {
+fn scrolled(chips: [Chip], start: Size, focus: Size? = none) -> Layout {
   layout(chips, Space { width: 21, gap: 1 }, plus, 3, start, focus)
 }
 
 test "the view begins at the start, and earlier chips come back once the later ones all show" {
-  found = view(names(6), 2)
+  found = scrolled(names(6), 2)
   expect found.picture() == ["cccc dddd eeee ## ___"]
   expect found.start == 2 and found.counter?.count == 3 and found.hidden == [0, 1, 5]
 
   start: Size = each(5, 6, 99, Size.largest())
-  newest = view(names(6), start)
+  newest = scrolled(names(6), start)
   expect newest.picture() == ["dddd eeee ffff ## ___"]
   expect newest.start == start and newest.counter?.count == 3
 }
@@ -211,26 +211,114 @@ test "the view begins at the start, and earlier chips come back once the later o
 test "a chip that's too wide to show goes first, wherever the start is" {
   var chips = names(6)
   chips[3] = rigid(30)
-  expect view(chips, 2).picture() == ["cccc eeee ffff ## ___"]
+  expect scrolled(chips, 2).picture() == ["cccc eeee ffff ## ___"]
 }
 
 test "a required chip stays, though it's before the start" {
-  expect view([required(4)] + names(5), 6).picture() == ["aaaa eeee ffff ## ___"]
+  expect scrolled([required(4)] + names(5), 6).picture() == ["aaaa eeee ffff ## ___"]
 }
 
 test "the focused chip is trimmed last, and no counter comes to widen it where all the chips fit" {
-  found = view(names(3), 2, 1)
+  found = scrolled(names(3), 2, 1)
   expect found.picture() == ["aaaa bbbbbbb cccc ___"] and found.start == 2
-  expect view(names(3), 2).picture() == ["aaaaa bbbbb ccccc ___"]
+  expect scrolled(names(3), 2).picture() == ["aaaaa bbbbb ccccc ___"]
 }
 
 test "the other chips share what the focused one leaves, and the longest is trimmed first" {
   chips = [chip(9, 1), chip(2, 1), chip(8, 1)]
-  expect view(chips, 0, 2).picture() == ["aaaaa bb cccccccc ___"]
+  expect scrolled(chips, 0, 2).picture() == ["aaaaa bb cccccccc ___"]
 }
 
 test "a focus that names no chip is ignored" {
   focus: Size = each(6, Size.largest())
-  expect view(names(6), 2, focus) == view(names(6), 2)
-  expect view([], 0, 0) == view([], 0)
+  expect scrolled(names(6), 2, focus) == scrolled(names(6), 2)
+  expect scrolled([], 0, 0) == scrolled([], 0)
+}
+
+fn Layout.summary(self) -> (List<Text>, Int, Int) { (@picture(), @counter?.count else 0, @start) }
+
+// Six names, of which the first few are required.
+fn required_names(count: Size) -> List<Chip> {
+  List.filled_by(6, index => Chip { ..chip(8, 4), is_required: index < count })
+}
+
+test "the start moves towards the focus only as far as it must" {
+  expect scrolled(names(6), 2, 3).summary() == (["ccccc dddddddd ## ___"], 4, 2)
+  expect scrolled(names(6), 2, 4).summary() == (["ddddd eeeeeeee ## ___"], 4, 3)
+  expect scrolled(names(6), 2, 0).summary() == (["aaaaaaaa bbbbb ## ___"], 4, 0)
+}
+
+test "a start past the end stays there until the focus goes back out of view" {
+  start: Size = each(6, Size.largest())
+  expect scrolled(names(6), start, 5).summary() == (["eeeee ffffffff ## ___"], 4, start)
+  expect scrolled(names(6), start, 4).summary() == (["eeeeeeee fffff ## ___"], 4, start)
+  expect scrolled(names(6), 6, 3).summary() == (["dddddddd eeeee ## ___"], 4, 3)
+}
+
+test "a required chip stays beside the focus, and can have the focus without moving the start" {
+  expect scrolled(required_names(1), 6, 5).summary() == (["aaaaa ffffffff ## ___"], 4, 6)
+  expect scrolled(required_names(1), 6, 0).summary() == (["aaaaaaaa fffff ## ___"], 4, 6)
+}
+
+test "widening hides no required chip where they would all show" {
+  expect scrolled(required_names(2), 0, 5).summary() == (["aaaa bbbb ffff ## ___"], 3, 5)
+  expect scrolled(required_names(3), 0, 1).summary() == (["aaaa bbbb cccc ## ___"], 3, 0)
+}
+
+test "widening hides more required chips where some are hidden anyway" {
+  expect scrolled(required_names(6), 0, 4).summary() == (["ddddd eeeeeeee ## ___"], 4, 3)
+}
+
+test "a focus that would be hidden even with the start at it is ignored" {
+  expect scrolled(required_names(3), 0, 5).summary() == (["aaaa bbbb cccc ## ___"], 3, 0)
+}
+
+test "a focus that's ignored isn't widened, though it shows from the given start" {
+  // Two chips have to show for the counter to fit, and from chip 1 the second is too wide.
+  chips = [chip(6, 1), chip(6, 1), rigid(6)]
+  found = layout(chips, Space { width: 7 }, count => if count == 1 { 1 } else { 9 }, focus: 1)
+  expect found.picture() == ["aaabbb#"]
+}
+
+test "widening can make the counter wider" {
+  expect scrolled(names(12), 0).summary() == (["aaaa bbbb cccc ## ___"], 9, 0)
+  expect scrolled(names(12), 0, 11).summary() == (["kkkk llllllll ### ___"], 10, 10)
+}
+
+test "a chip stays beside the focus if hiding it would cost more room in the counter" {
+  chips = [chip(30, 4), rigid(1)] + names(9)
+  found = layout(chips, Space { width: 21 }, count => if count < 10 { 2 } else { 4 }, focus: 0)
+  expect found.summary() == (["aaaaaaaaaaaaaaaaaab##"], 9, 0)
+}
+
+test "the start moves on from where the call would fail" {
+  chips = [rigid(2)] + List.filled(10, rigid(1))
+  space = Space { width: 2, max_rows: 2 }
+  expect layout(chips, space, plus, start: 0) fails :for_counter
+  expect layout(chips, space, plus, start: 0, focus: 2).summary() == (["bc", "##"], 9, 1)
+  expect layout(chips, space, plus, start: 1, focus: 0).summary() == (["bc", "##"], 9, 1)
+}
+
+test "the focus is followed across two rows" {
+  found = layout(names(9), Space { width: 21, max_rows: 2, gap: 1 }, plus, 3, 0, 7)
+  expect found.summary() == (["ccccc ddddd eeee ffff", "ggggg hhhhhhhh ## ___"], 3, 2)
+}
+
+test "a focused chip that's wider than a row gets a whole row" {
+  var chips = names(9)
+  chips[4] = chip(40, 4)
+  found = layout(chips, Space { width: 21, max_rows: 2, gap: 1 }, plus, 3, 0, 4)
+  expect found.summary() == (["eeeeeeeeeeeeeeeeeeeee", "ffff gggg hhhh ## ___"], 5, 4)
+}
+
+test "with a focus, the counter is measured once each for the numbers that could be the answer" {
+  var measured = List<Int>()
+  for chip_count in [3, 1000] {
+    _ = layout(names(chip_count), Space { width: 21, gap: 1 }, count => {
+      measured.push(count)
+      plus(count)
+    }, focus: chip_count - 1)
+  }
+
+  expect measured == [999, 998, 997, 996]
 }

@@ -10,7 +10,11 @@ data Case {
   counter_widths: List<Size>,
   field_width: Size?,
   start: Size = 0,
+  focus: Size? = none,
 }
+
+// focus_width is none if there's no focus, or it's ignored.
+data View { start: Size, hidden: List<Size>, focus_width: Size? }
 
 fn fits_in_row(widths: [Int], space: Space) -> Bool {
   widths.sum() + (widths.size - 1) * space.gap <= space.width
@@ -83,6 +87,53 @@ fn Case.expected_hidden(self) -> List<Size>? {
   hidden.sorted()
 }
 
+// The same case, with a chip that always has this width.
+fn Case.with_fixed(self, index: Size, width: Size) -> Case {
+  var fixed = copy self
+  fixed.all[index] = Chip { ..@all[index], full_width: width, shortest_width: width }
+  fixed
+}
+
+// Each way to show the focus from this start, with the fewest hidden first.
+fn Case.views_of(self, focus: Size) -> List<View> {
+  var hidden = @expected_hidden() else return []
+  keeps_required = not hidden.any(index => @all[index].is_required)
+  var views = List<View>()
+  while not hidden.has(focus) {
+    if keeps_required and hidden.any(index => @all[index].is_required) { break }
+    for width in reverse least_width(@all[focus])..@all[focus].full_width + 1 {
+      if @with_fixed(focus, width).has_room(hidden, 0) {
+        views.push(View { start: @start, hidden: hidden.sorted(), focus_width: width })
+        break
+      }
+    }
+
+    if hidden.is_empty() { break }
+    hidden.push(@next_to_hide(hidden) else panic("the focus is still there to hide"))
+  }
+
+  views
+}
+
+// Returns none if there's no layout.
+fn Case.expected_view(self) -> View? {
+  if @focus is some(focus)
+      and focus < @all.size
+      and Case { ..self, start: focus }.views_of(focus).filter_map(view => view.focus_width).max()
+        is some(best) {
+    var moved = copy self
+    loop {
+      for view in moved.views_of(focus) {
+        if view.focus_width is some(width) and width >= best { return view }
+      }
+
+      moved.start += if moved.start < focus { 1 } else { -1 }
+    }
+  }
+
+  View { start: @start, hidden: try @expected_hidden(), focus_width: none }
+}
+
 // Returns a slot for each of `widths_at`'s widths. They start at their shortest, and take turns to
 // gain a unit, the narrowest first, for as long as they can be wrapped.
 fn Case.expected_slots(self, hidden: [Size]) -> List<Slot> {
@@ -116,7 +167,7 @@ fn Case.check_measuring(self) {
   _ = chips.layout(@all, @space, count => {
     measured.push(count)
     @counter_widths[count]
-  }, @field_width, @start) catch _ {}
+  }, @field_width, @start, @focus) catch _ {}
 
   expect Set.of(measured).size == measured.size
   expect measured.all(count => 1 <= count <= @all.size)
@@ -132,25 +183,46 @@ fn Case.could_show_one(self) -> Bool {
   })
 }
 
+fn Case.layout(self) -> Layout {
+  chips.layout(@all, @space, count => @counter_widths[count], @field_width, @start, @focus)
+}
+
+// These rules are checked from the answers alone, without the model.
+fn Case.check_promises(self, found: Layout) {
+  expect Case { ..self, start: found.start }.layout() == found
+  if found.hidden.any(index => @all[index].is_required) {
+    expect found.visible.all(placed => @all[placed.index].is_required)
+  }
+
+  if @focus is some(focus) and found.hidden.has(focus) {
+    at_focus = Case { ..self, start: focus, focus: none }.layout() catch _ { return }
+    expect at_focus.hidden.has(focus)
+  }
+}
+
 fn Case.check(self) {
   @check_measuring()
-  found = chips.layout(
-    @all,
-    @space,
-    count => @counter_widths[count],
-    @field_width,
-    @start,
-  ) catch e {
-    expect @expected_hidden() is none and not @could_show_one()
+  found = @layout() catch e {
+    expect @expected_view() is none and not @could_show_one()
     expect (e is :for_field) == (@field_width is some(width) and width > @space.width)
     return
   }
 
   if found.visible.is_empty() { expect not @could_show_one() }
-  expect @expected_hidden() == found.hidden and found.start == @start
+  @check_promises(found)
+  view = @expected_view() else panic("the model has no layout")
+  expect found.hidden == view.hidden and found.start == view.start
   indexes = List.filled_by(@all.size, index => Size(index))
   expect found.visible.map(placed => placed.index) == indexes.filter(at => not found.hidden.has(at))
 
+  if @focus is some(focus) and view.focus_width is some(width) {
+    @with_fixed(focus, width).check_slots(found)
+  } else {
+    @check_slots(found)
+  }
+}
+
+fn Case.check_slots(self, found: Layout) {
   @check_fairness(found)
   expected_slots = @expected_slots(found.hidden)
   expect found.visible.map(placed => placed.slot) == expected_slots[..found.visible.size]
@@ -260,6 +332,18 @@ test "random layouts agree with the model from any start" (seed: u64) {
   for _ in 0..20 {
     case = random_case(edit rng)
     Case { ..case, start: rng.below(case.all.size + 3) }.check()
+  }
+}
+
+test "random layouts agree with the model with any start and focus" (seed: u64) {
+  var rng = random.new(seed)
+  for _ in 0..20 {
+    case = random_case(edit rng)
+    Case {
+      ..case,
+      start: rng.below(case.all.size + 3),
+      focus: rng.below(case.all.size + 1),
+    }.check()
   }
 }
 
