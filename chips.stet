@@ -4,7 +4,7 @@ pub module
 
 import ./rows { Item, comes_before, ends_row, is_fairer_to, is_inside, is_wrapping }
 
-part focus, proofs/chips
+part focus, skipping, proofs/chips
 
 must not panic
 
@@ -177,9 +177,8 @@ pub fn layout(
 
   // In a single row, a chip has to fit beside the field and the counter for all the other chips.
   lone_width: Width = counter_widths.first() else 0
-  field_span = if field_width is some(width) { space.gap + width } else { 0 }
   lone_room = if space.max_rows == 1 and chips.size > 1 {
-    space.width - (space.gap + lone_width + field_span)
+    space.width - (space.gap + lone_width + field_span(field_width, space))
   } else {
     Int(space.width)
   }
@@ -238,8 +237,6 @@ pub fn layout(
   fail :for_counter
 }
 
-// A chip that no row can hold is hidden before others of its kind, or all the chips that follow it
-// would be hidden too. So is one that needs more than the room.
 fn keeping_order(chips: [Chip], room: Int, start: Size, space: Space) -> KeepingOrder {
   claim result.room == room and result.start == start and is_keeping_order(result, chips, space)
 
@@ -248,12 +245,15 @@ fn keeping_order(chips: [Chip], room: Int, start: Size, space: Space) -> Keeping
     Size(if start + at < chips.size { start + at } else { chips.size - 1 - at })
   })
 
-  indexes = by_position.sorted_by(index => {
-    shortest = chips[index].item().shortest
-    (not chips[index].is_required, shortest > space.width, shortest > room)
-  })
-
+  indexes = by_position.sorted_by(index => chips[index].rank(room, space))
   KeepingOrder { indexes, room, start }
+}
+
+// A chip that no row can hold is hidden before others of its kind, or all the chips that follow it
+// would be hidden too. So is one that needs more than the room. The lowest rank is kept longest.
+fn Chip.rank(self, room: Int, space: Space) -> (Bool, Bool, Bool) {
+  shortest = @item().shortest
+  (not @is_required, shortest > space.width, shortest > room)
 }
 
 // Given that the first `shown` chips of the keeping order don't fit before the tail, returns the
@@ -489,6 +489,10 @@ fn Tail.width(self, gap: Width) -> Int? {
     (some(width), none) | (none, some(width)) => Int(width)
     (none, none) => none
   }
+}
+
+fn field_span(field_width: Width?, space: Space) -> Int {
+  if field_width is some(width) { space.gap + width } else { 0 }
 }
 
 fn Chip.item(self, least: Width = 0) -> Item {

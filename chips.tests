@@ -1,3 +1,5 @@
+import random
+
 fn chip(full_width: Width, shortest_width: Width) -> Chip { Chip { full_width, shortest_width } }
 
 fn rigid(width: Width) -> Chip { chip(width, width) }
@@ -252,7 +254,7 @@ test "a start past the end stays there until the focus goes back out of view" {
   start: Size = each(6, Size.largest())
   expect scrolled(names(6), start, 5).summary() == (["eeeee ffffffff ## ___"], 4, start)
   expect scrolled(names(6), start, 4).summary() == (["eeeeeeee fffff ## ___"], 4, start)
-  expect scrolled(names(6), 6, 3).summary() == (["dddddddd eeeee ## ___"], 4, 3)
+  expect scrolled(names(6), start, 3).summary() == (["dddddddd eeeee ## ___"], 4, 3)
 }
 
 test "a required chip stays beside the focus, and can have the focus without moving the start" {
@@ -321,4 +323,39 @@ test "with a focus, the counter is measured once each for the numbers that could
   }
 
   expect measured == [999, 998, 997, 996]
+}
+
+// A start that was proposed wrongly would only cost time, so the model can't see that.
+test "skipping lands on the first start that gives the focus a width" (seed: u64) {
+  var rng = random.new(seed)
+  for _ in 0..10 {
+    space = Space { width: 8 + rng.below(12), max_rows: 1 + rng.below(3), gap: rng.below(2) }
+    required_odds = 1 + rng.below(12)
+    chips = List.filled_by(2 + rng.below(50), _ => Chip {
+      full_width: 20,
+      shortest_width: rng.below(if rng.below(5) == 0 { 22 } else { 2 }),
+      is_required: rng.below(required_odds) == 0,
+    })
+
+    counter_widths = List.filled_by(chips.size - 1, _ => Size(rng.below(space.width * 2)))
+    room = space.width - rng.below(5)
+    field_width: Width? = if rng.below(2) == 0 { Size(rng.below(4)) } else { none }
+    focus = Focus { index: rng.below(chips.size), width: rng.below(space.width) }
+    strip = Strip(chips, room, counter_widths, field_width, space)
+
+    // Going outwards from the focus, this is the last start that was seen to work.
+    for direction in [-1, 1] {
+      var nearest = focus.index, start = focus.index + direction
+      while 0 <= start <= chips.size + 1 {
+        expect strip.next_start(start, focus) == nearest
+        order = keeping_order(chips, room, start, space)
+        if best_width(focus.index, chips, order, counter_widths, field_width, space) is some(width)
+            and width >= focus.width {
+          nearest = start
+        }
+
+        start += direction
+      }
+    }
+  }
 }

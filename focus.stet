@@ -30,7 +30,8 @@ fn follow_focus(
       break
     }
 
-    moved = if moved < index { moved + 1 } else { moved - 1 }
+    strip = Strip(chips, room, counter_widths, field_width, space)
+    moved = strip.next_start(moved, Focus { index, width: best })
   }
 
   View { start: moved, focus: Focus { index, width: best } }
@@ -80,6 +81,8 @@ fn most_width(
     if has_room(chips, order, shown, tail, focus, space) {
       most = focus.widened(chips, order, shown, tail, space).width
       if most == chips[index].full_width { break }
+    } else if not has_room(chips, order, shown, Tail { ..tail, counter_width: 0 }, focus, space) {
+      break
     }
   }
 

@@ -19,7 +19,76 @@ fn check(name: Str, all: [Chip], space: Space, measure: fn(Size) -> Size, visibl
   if (found.counter?.count else 0) != all.size - visible_count { panic("the counter is wrong") }
 }
 
+// Jumps the focus to the chip at `focus`, and checks where the start ends up.
+fn check_jump(
+  name: Str,
+  all: [Chip],
+  space: Space,
+  measure: fn(Size) -> Size,
+  start: Size,
+  focus: Size,
+  new_start: Size,
+) {
+  started = Clock.monotonic()
+  found = chips.layout(all, space, measure, field_width: 60, start: start, focus: focus)
+  elapsed = Clock.monotonic() - started
+  Console.print("{name}: start {found.start}, {found.visible.size} visible, {elapsed}")
+
+  if found.start != new_start { panic("expected the start to become {new_start}") }
+  if found.hidden.has(focus) { panic("the focus is hidden") }
+}
+
+fn rigid(width: Size, is_required: Bool = false) -> Chip {
+  Chip { full_width: width, shortest_width: width, is_required }
+}
+
+// A search that ordered the chips afresh for each start would take an hour for most of these.
+fn check_jumps() {
+  last = chip_count - 1
+  space = Space { width: 600, max_rows: 3, gap: 4 }
+
+  // The focused chip takes the place of two, so 26 show in three rows.
+  names = List.filled(chip_count, Chip { full_width: 116, shortest_width: 56 })
+  check_jump("to the end", names, space, proportional, 0, last, chip_count - 26)
+  check_jump("and back", names, space, proportional, Size.largest(), 0, 0)
+  check_jump(
+    "in many rows",
+    names,
+    Space { ..space, max_rows: 10_000 },
+    plus,
+    0,
+    last,
+    chip_count - 99_996,
+  )
+
+  // Any number of empty chips fit, so only a wide one near the end is in the way.
+  var empties = List.filled(chip_count, rigid(0))
+  for index in [last - 2000, last - 2, last - 1] { empties[index] = rigid(600) }
+  empties[last] = Chip { full_width: 470, shortest_width: 10 }
+  check_jump("empty chips", empties, Space { ..space, gap: 0 }, proportional, 0, last, last - 1999)
+
+  // The required chip in the last row is widest when 25 optional ones show in the row above, as
+  // that counter is narrower. Only the last 25 are narrow enough, so no run of starts can be
+  // skipped.
+  var packed = List.filled(chip_count, rigid(11))
+  for index in last - 25..last { packed[index] = rigid(10) }
+  packed[0] = rigid(600, is_required: true)
+  packed[1] = rigid(250, is_required: true)
+  packed[last] = Chip { full_width: 600, shortest_width: 400, is_required: true }
+  check_jump(
+    "every start",
+    packed,
+    space,
+    count => if count == chip_count - 28 { 69 } else { 72 },
+    0,
+    last,
+    last - 25,
+  )
+}
+
 fn main() {
+  check_jumps()
+
   // Ten of these fill a row, and the counter and the field take the place of three.
   names = List.filled_by(chip_count, index => Chip {
     full_width: 60 + index * 7 % 150,
