@@ -4,7 +4,7 @@ pub module
 
 import ./rows { Item, comes_before, ends_row, is_fairer_to, is_inside, is_wrapping }
 
-part focus, skipping, proofs/chips
+part focus, skipping, proofs/chips, proofs/focus
 
 must not panic
 
@@ -71,15 +71,12 @@ pub fn layout(
     result.accounts_for(chips) and result.hides_required_last(chips)
   }
 
-  claim if succeeds {
-    result.start == start and result.hides_in_order(chips, room, space)
-  }
-
+  claim if succeeds { result.hides_in_order(chips, room, space) }
   claim if succeeds {
     result.fits(chips, space, field_width) and result.is_packed(space)
   }
 
-  claim if succeeds { result.trims_longest_first(chips) }
+  claim if succeeds { result.trims_longest_first(chips, focus) }
   claim if succeeds { result.fills_trimmed_rows(chips, space, field_width) }
   claim if succeeds and result.counter is some(counter) {
     counter.slot.width == measure_counter(counter.count)
@@ -92,14 +89,27 @@ pub fn layout(
     }
   }
 
-  // Nobody who hid chips in the same order could have hidden fewer, or succeeded where this fails.
+  // Nobody who hid chips in the same order could have succeeded where this fails.
   claim every other: Layout {
     if other.is_valid(chips, room, space, field_width)
         and other.start == start
         and (if other.counter is some(counter) {
           counter.slot.width >= measure_counter(counter.count)
         }) {
-      succeeds and result.hidden.size <= other.hidden.size
+      succeeds
+    }
+  }
+
+  // Nor could they have hidden fewer, except by taking width from the focused chip.
+  claim every other: Layout {
+    if succeeds
+        and other.is_valid(chips, room, space, field_width)
+        and other.start == result.start
+        and other.matches_focus(result, focus)
+        and (if other.counter is some(counter) {
+          counter.slot.width >= measure_counter(counter.count)
+        }) {
+      result.hidden.size <= other.hidden.size
     }
   }
 
@@ -123,6 +133,7 @@ pub fn layout(
           and other.is_valid(chips, room, space, field_width)
           and other.hidden == result.hidden
           and other.counter?.slot.width == result.counter?.slot.width
+          and other.matches_focus(result, focus)
           and other.spares(chips, floor) {
         result.spares(chips, floor)
       }
@@ -135,8 +146,79 @@ pub fn layout(
     if succeeds
         and other.is_valid(chips, room, space, field_width)
         and other.hidden == result.hidden
-        and other.counter?.slot.width == result.counter?.slot.width {
+        and other.counter?.slot.width == result.counter?.slot.width
+        and other.matches_focus(result, focus) {
       not other.is_fairer_than(result)
+    }
+  }
+
+  // The start moves only towards a focused chip, which then shows.
+  claim if succeeds and result.start != start {
+    focus is some(index)
+      and result.shows(index)
+      and min(start, index) <= result.start <= max(start, index)
+  }
+
+  // The focused chip shows if anyone could have shown it with the start at it. Nobody who hid the
+  // same chips as this could then have made it wider.
+  claim every other: Layout {
+    if focus is some(index)
+        and other.is_valid(chips, room, space, field_width)
+        and other.start == index
+        and other.shows(index)
+        and (if other.counter is some(counter) {
+          counter.slot.width >= measure_counter(counter.count)
+        }) {
+      succeeds and result.shows(index) and every rival: Layout {
+        if rival.is_valid(chips, room, space, field_width)
+            and rival.hidden == result.hidden
+            and rival.counter?.slot.width == result.counter?.slot.width {
+          result.matches_focus(rival, focus)
+        }
+      }
+    }
+  }
+
+  // If there's a counter anyway, the focused chip is as wide as anyone could have made it with the
+  // start at it, short of hiding a required chip.
+  claim every other: Layout {
+    if succeeds
+        and result.counter is not none
+        and other.is_valid(chips, room, space, field_width)
+        and focus == other.start
+        and other.keeps_required(chips)
+        and (if other.counter is some(counter) {
+          counter.slot.width >= measure_counter(counter.count)
+        }) {
+      result.matches_focus(other, focus)
+    }
+  }
+
+  // The start stays if anyone could have shown the focused chip as wide from there, and hidden no
+  // required chip.
+  claim every other: Layout {
+    if succeeds
+        and other.is_valid(chips, room, space, field_width)
+        and other.start == start
+        and other.keeps_required(chips)
+        and other.matches_focus(result, focus)
+        and (if other.counter is some(counter) {
+          counter.slot.width >= measure_counter(counter.count)
+        }) {
+      result.start == start
+    }
+  }
+
+  // No required chip is hidden if anyone could have shown them all from the same start.
+  claim every other: Layout {
+    if succeeds
+        and other.is_valid(chips, room, space, field_width)
+        and other.start == result.start
+        and other.keeps_required(chips)
+        and (if other.counter is some(counter) {
+          counter.slot.width >= measure_counter(counter.count)
+        }) {
+      result.keeps_required(chips)
     }
   }
 
@@ -153,8 +235,8 @@ pub fn layout(
   no_counter = Tail { counter_width: none, field_width }
   prove every other: Layout {
     if other.shows_all(chips) and other.fits(chips, space, field_width) {
-      Layout { ..other, hidden: [], counter: none, start }.makes_room(
-        chips, any_order, chips.size, no_counter, space,
+      Layout { ..other, hidden: [], counter: none }.makes_room(
+        chips, any_order, chips.size, no_counter, none, space,
       )
     }
   }
@@ -171,9 +253,15 @@ pub fn layout(
 
   // The counter is measured in advance for one visible chip, or for every number that could show if
   // there's a focus to follow.
-  most_shown = if focused is none { 1 } else { max(1, most_visible(chips, space)) }
-  counter_widths =
-    List.filled_by(min(most_shown, chips.size - 1), at => measure_counter(chips.size - 1 - at))
+  most_shown = if chips.size <= 1 {
+    0
+  } else if focused is none {
+    1
+  } else {
+    most_visible(chips, space).clamp(1, chips.size - 1)
+  }
+
+  counter_widths = List.filled_by(most_shown, at => measure_counter(chips.size - 1 - at))
 
   // In a single row, a chip has to fit beside the field and the counter for all the other chips.
   lone_width: Width = counter_widths.first() else 0
@@ -200,7 +288,7 @@ pub fn layout(
         and other.counter is some(counter)
         and counter.slot.width >= lone_width {
       any alone: Layout {
-        alone.start == start
+        alone.start == view.start
           and alone.shows_one_in_order(chips, room, lone_width, space, field_width)
       }
     }
@@ -208,17 +296,84 @@ pub fn layout(
     first_shows_alone(other, chips, order, lone_width, space, field_width)
   }
 
+  found = hide_fewest(chips, order, view.focus, counter_widths, measure_counter, field_width, space)
+    else fail :for_counter
+  prove if view.focus is some(best) { found.shows(best.index) }
+  prove every other: Layout {
+    if focus is some(index)
+        and index < chips.size
+        and other.is_valid(chips, room, space, field_width)
+        and other.visible.size > 0
+        and (if other.counter is some(counter) {
+          counter.slot.width >= measure_counter(counter.count)
+        }) {
+      other.is_option(other.start, chips, room, counter_widths, field_width, space)
+    }
+  }
+
+  found
+}
+
+// Lays out as many chips as fit beside their counter, given that they don't all fit without one.
+// `counter_widths` has those that were already measured, from one visible chip up.
+fn hide_fewest(
+  chips: [Chip],
+  order: KeepingOrder,
+  focus: Focus?,
+  counter_widths: [Width],
+  measure_counter: fn(Size) -> Width,
+  field_width: Width?,
+  space: Space,
+) -> Layout? {
+  proved require is_keeping_order(order, chips, space), is_focus(focus, chips)
+  proved require 0 <= counter_widths.size < chips.size,
+    if field_width is some(width) { width <= space.width }
+  proved require every at, width in counter_widths { width == measure_counter(chips.size - 1 - at) }
+  proved require every other: Layout {
+    if other.is_valid(chips, order.room, space, field_width) { other.counter is not none }
+  }
+
+  claim if result is some(found) {
+    found.counter is some(counter)
+      and counter.slot.width == measure_counter(counter.count)
+      and found.is_arranged(
+        chips,
+        order,
+        found.visible.size,
+        Tail { counter_width: counter.slot.width, field_width },
+        focus,
+        space,
+      )
+      and found.is_fairest(chips, focus?.index, field_width, space)
+  }
+
+  claim every other: Layout {
+    if other.is_valid(chips, order.room, space, field_width)
+        and other.start == order.start
+        and other.gives(focus)
+        and other.counter is some(counter)
+        and counter.slot.width >= measure_counter(counter.count) {
+      result is some(found) and found.shows_as_much(other, chips)
+    }
+  }
+
+  claim if result is none {
+    not tail_fits(measure_counter(chips.size), field_width, space)
+  }
+
   // A larger number can have a narrower counter, so a binary search could miss the best layout.
   // Instead each miss rules out what it can: `too_many` chips or more don't fit beside a counter
   // that's at least `missed_width` wide.
-  var too_many = first_misfit(chips, order, chips.size, no_counter, view.focus, space)
+  no_counter = Tail { counter_width: none, field_width }
+  var too_many = first_misfit(chips, order, chips.size, no_counter, focus, space)
   var missed_width = 0
   for shown in reverse 0..too_many {
     invariant too_many > 0 or not tail_fits(missed_width, field_width, space)
     invariant shown > 0 or not tail_fits(measure_counter(chips.size), field_width, space)
     invariant every other: Layout {
-      if other.is_valid(chips, room, space, field_width)
-          and other.start == start
+      if other.is_valid(chips, order.room, space, field_width)
+          and other.start == order.start
+          and other.gives(focus)
           and other.counter is some(counter) {
         (other.visible.size < too_many or counter.slot.width < missed_width)
           and (other.visible.size < shown or counter.slot.width < measure_counter(counter.count))
@@ -229,12 +384,25 @@ pub fn layout(
     if shown >= too_many and counter_width >= missed_width { continue }
 
     tail = Tail { counter_width, field_width }
-    if arrange_around(view.focus, chips, order, shown, tail, space) is some(found) { return found }
-    too_many = first_misfit(chips, order, shown, tail, view.focus, space)
+    if arrange_around(focus, chips, order, shown, tail, space) is some(found) {
+      prove every other: Layout {
+        if other.is_valid(chips, order.room, space, field_width)
+            and other.start == order.start
+            and other.visible.size <= shown {
+          found.shows_as_much(other, chips)
+        }
+      } by {
+        shows_as_much(found, other, order, chips, space)
+      }
+
+      return found
+    }
+
+    too_many = first_misfit(chips, order, shown, tail, focus, space)
     missed_width = counter_width
   }
 
-  fail :for_counter
+  none
 }
 
 fn keeping_order(chips: [Chip], room: Int, start: Size, space: Space) -> KeepingOrder {
@@ -244,6 +412,12 @@ fn keeping_order(chips: [Chip], room: Int, start: Size, space: Space) -> Keeping
   by_position = List.filled_by(chips.size, at => {
     Size(if start + at < chips.size { start + at } else { chips.size - 1 - at })
   })
+
+  prove every index in 0..chips.size {
+    by_position[if index >= start { index - start } else { chips.size - 1 - index }] == index
+  }
+
+  prove every index in 0..chips.size { by_position.has(index) }
 
   indexes = by_position.sorted_by(index => chips[index].rank(room, space))
   KeepingOrder { indexes, room, start }
@@ -274,7 +448,9 @@ fn first_misfit(
   }
 
   claim every other: Layout {
-    if result < shown { not other.makes_room(chips, order, result, tail, space) }
+    if result < shown {
+      not other.makes_room(chips, order, result, tail, focus, space)
+    }
   }
 
   shown.partition_point(count => has_room(chips, order, count, tail, focus, space))
@@ -291,8 +467,11 @@ fn has_room(
 ) -> Bool {
   proved require is_keeping_order(order, chips, space), shown <= chips.size
 
+  // Claims can only reason about the widths that a search tried if these calls are known to return.
+  claim never panics
+  claim terminates
   claim every other: Layout {
-    if other.makes_room(chips, order, shown, tail, space) { result }
+    if other.makes_room(chips, order, shown, tail, focus, space) { result }
   }
 
   claim if shown == 0 and not result {
@@ -301,7 +480,7 @@ fn has_room(
 
   indexes = order.indexes[..shown].sorted()
   prove every other: Layout {
-    if other.makes_room(chips, order, shown, tail, space) {
+    if other.makes_room(chips, order, shown, tail, focus, space) {
       every index in indexes { other.shows(index) }
     }
   } by {
@@ -321,6 +500,14 @@ fn Focus.widened(
   tail: Tail,
   space: Space,
 ) -> Focus {
+  proved require is_keeping_order(order, chips, space), shown <= chips.size, is_focus(self, chips)
+
+  claim is_focus(result, chips) and result.index == @index and result.width >= @width
+  claim result == self or has_room(chips, order, shown, tail, result, space)
+  claim every other: Layout {
+    if other.makes_room(chips, order, shown, tail, none, space) { other.is_within(result) }
+  }
+
   extra = (chips[@index].full_width - @width).partition_point(below => {
     has_room(chips, order, shown, tail, Focus { ..self, width: @width + below + 1 }, space)
   })
@@ -337,9 +524,32 @@ fn arrange_around(
   tail: Tail,
   space: Space,
 ) -> Layout? {
-  least = focus else return arrange(chips, order, shown, tail, none, space)
-  if not has_room(chips, order, shown, tail, least, space) { return none }
-  arrange(chips, order, shown, tail, least.widened(chips, order, shown, tail, space), space)
+  proved require is_keeping_order(order, chips, space), shown <= chips.size, is_focus(focus, chips)
+  proved require (tail.counter_width is none) == (shown == chips.size)
+
+  claim if result is some(found) { found.is_arranged(chips, order, shown, tail, focus, space) }
+
+  claim every other: Layout {
+    if other.makes_room(chips, order, shown, tail, focus, space) { result is not none }
+  }
+
+  claim if result is some(found) {
+    found.is_fairest(chips, focus?.index, tail.field_width, space)
+  }
+
+  claim if shown == 0 and result is none {
+    tail.width(space.gap) is some(width) and width > space.width
+  }
+
+  var widest = focus
+  if focus is some(least) {
+    if not has_room(chips, order, shown, tail, least, space) { return none }
+    widest = least.widened(chips, order, shown, tail, space)
+  }
+
+  found = try arrange(chips, order, shown, tail, widest, space)
+  proof fairest_around(found, widest, chips, order, shown, tail, space)
+  found
 }
 
 // Lays out the first `shown` chips of the keeping order, or returns none if they don't fit.
@@ -351,9 +561,12 @@ fn arrange(
   focus: Focus?,
   space: Space,
 ) -> Layout? {
-  proved require is_keeping_order(order, chips, space), shown <= chips.size
+  proved require is_keeping_order(order, chips, space), shown <= chips.size, is_focus(focus, chips)
   proved require (tail.counter_width is none) == (shown == chips.size)
 
+  // A proof can only call this to get a layout if it's known to return.
+  claim never panics
+  claim terminates
   claim if result is some(found) {
     found.accounts_for(chips) and found.hides_required_last(chips)
   }
@@ -364,19 +577,21 @@ fn arrange(
 
   claim if result is some(found) { found.fits(chips, space, tail.field_width) }
   claim if result is some(found) { found.is_packed(space) }
-  claim if result is some(found) { found.trims_longest_first(chips) }
+  claim if result is some(found) { found.trims_longest_first(chips, focus?.index) }
+  claim if result is some(found) { found.gives(focus) }
+  claim (result is not none) == has_room(chips, order, shown, tail, focus, space)
   claim if result is some(found) { found.fills_trimmed_rows(chips, space, tail.field_width) }
   claim if result is some(found) and found.counter is some(counter) {
     counter.count == chips.size - shown and tail.counter_width == counter.slot.width
   }
 
   claim every other: Layout {
-    if other.makes_room(chips, order, shown, tail, space) { result is not none }
+    if other.makes_room(chips, order, shown, tail, focus, space) { result is not none }
   }
 
   claim every other: Layout {
     if result is some(found)
-        and other.makes_room(chips, order, shown, tail, space)
+        and other.makes_room(chips, order, shown, tail, focus, space)
         and other.visible.size == shown {
       not other.is_fairer_than(found)
     }
@@ -385,7 +600,7 @@ fn arrange(
   claim every other: Layout {
     every floor: Width {
       if result is some(found)
-          and other.makes_room(chips, order, shown, tail, space)
+          and other.makes_room(chips, order, shown, tail, focus, space)
           and other.visible.size == shown
           and other.spares(chips, floor) {
         found.spares(chips, floor)
@@ -403,7 +618,7 @@ fn arrange(
   prove every index in 0..chips.size { indexes.has(index) != hidden.has(index) }
 
   prove every other: Layout {
-    if other.makes_room(chips, order, shown, tail, space) {
+    if other.makes_room(chips, order, shown, tail, focus, space) {
       every index in indexes { other.shows(index) }
     }
   } by {
@@ -412,7 +627,7 @@ fn arrange(
 
   items = try items_to_wrap(chips, indexes, tail, focus, space)
   prove every other: Layout {
-    if other.makes_room(chips, order, shown, tail, space) {
+    if other.makes_room(chips, order, shown, tail, focus, space) {
       is_wrapping(other.slots(indexes, tail, space), items, space)
     }
   }
@@ -442,14 +657,14 @@ fn arrange(
   }
 
   // The claims on trimming need a long search without this.
-  proof trims_like_items(found, chips, slots, items, tail.field_width, space)
+  proof trims_like_items(found, chips, slots, items, tail.field_width, focus, space)
 
   prove every other: Layout {
-    if other.makes_room(chips, order, shown, tail, space) and other.visible.size == shown {
+    if other.makes_room(chips, order, shown, tail, focus, space) and other.visible.size == shown {
       other.shows_same_chips(found) and not other.is_fairer_than(found)
     }
   } by {
-    if other.makes_room(chips, order, shown, tail, space) and other.visible.size == shown {
+    if other.makes_room(chips, order, shown, tail, focus, space) and other.visible.size == shown {
       fair_like_items(found, other, chips, indexes, slots, items, tail, space)
     }
   }
@@ -468,7 +683,9 @@ fn items_to_wrap(
   proved require are_ascending_indexes(indexes, chips.size)
 
   claim every other: Layout {
-    if other.holds_tail(chips, tail, space) and every index in indexes { other.shows(index) } {
+    if other.holds_tail(chips, tail, space)
+        and other.gives(focus)
+        and every index in indexes { other.shows(index) } {
       result is some(items) and is_wrapping(other.slots(indexes, tail, space), items, space)
     }
   }
@@ -557,6 +774,25 @@ pub spec fn Layout.hides_required_last(self, chips: [Chip]) -> Bool {
   }
 }
 
+pub spec fn Layout.keeps_required(self, chips: [Chip]) -> Bool {
+  every index in @hidden { index < chips.size and not chips[index].is_required }
+}
+
+pub spec fn Layout.shows(self, index: Size) -> Bool {
+  any placed in @visible { placed.index == index }
+}
+
+// If the rival shows the focused chip, then so does this, and at least as wide.
+pub spec fn Layout.matches_focus(self, rival: Layout, focus: Size?) -> Bool {
+  every theirs in rival.visible {
+    if focus == theirs.index {
+      any placed in @visible {
+        placed.index == theirs.index and placed.slot.width >= theirs.slot.width
+      }
+    }
+  }
+}
+
 // Each visible chip outlasts each hidden one, so the number that's hidden settles which they are.
 pub spec fn Layout.hides_in_order(self, chips: [Chip], room: Int, space: Space) -> Bool {
   every index in @hidden {
@@ -630,8 +866,8 @@ pub spec fn Layout.is_packed(self, space: Space) -> Bool {
 }
 
 // A chip that's wider than a trimmed one in its row is at its shortest, or else comes first and has
-// just one unit more.
-pub spec fn Layout.trims_longest_first(self, chips: [Chip]) -> Bool {
+// just one unit more, or has the focus.
+pub spec fn Layout.trims_longest_first(self, chips: [Chip], focus: Size?) -> Bool {
   every trimmed in @visible {
     every other in @visible {
       trimmed.index < chips.size
@@ -641,6 +877,7 @@ pub spec fn Layout.trims_longest_first(self, chips: [Chip]) -> Bool {
             and other.slot.width > trimmed.slot.width {
               other.slot.width <= chips[other.index].shortest_width
                 or (other.index < trimmed.index and other.slot.width == trimmed.slot.width + 1)
+                or focus == other.index
             }
     }
   }

@@ -18,12 +18,65 @@ fn follow_focus(
   field_width: Width?,
   space: Space,
 ) -> View {
+  proved require index < chips.size, counter_widths.size < chips.size
+
+  claim min(start, index) <= result.start <= max(start, index) and is_focus(result.focus, chips)
+  claim if result.focus is some(best) {
+    best.index == index and any other: Layout {
+      other.is_option(result.start, chips, room, counter_widths, field_width, space)
+        and other.shows(index)
+        and other.gives(best)
+    }
+  } else {
+    result.start == start
+  }
+
+  claim every rival: Layout {
+    if result.focus is some(best)
+        and rival.is_option(result.start, chips, room, counter_widths, field_width, space)
+        and rival.keeps_required(chips) {
+      any other: Layout {
+        other.is_option(result.start, chips, room, counter_widths, field_width, space)
+          and other.keeps_required(chips)
+          and other.gives(best)
+      }
+    }
+  }
+
+  claim every other: Layout {
+    if other.is_option(index, chips, room, counter_widths, field_width, space)
+        and other.shows(index) {
+      result.focus is some(best) and if other.keeps_required(chips) { other.is_within(best) }
+    }
+  }
+
+  claim every other: Layout {
+    if other.is_option(start, chips, room, counter_widths, field_width, space)
+        and other.shows(index)
+        and other.keeps_required(chips)
+        and other.gives(result.focus) {
+      result.start == start
+    }
+  }
+
   at_focus = keeping_order(chips, room, index, space)
   best = best_width(index, chips, at_focus, counter_widths, field_width, space)
     else return View { start, focus: none }
 
   var moved = start
   while moved != index {
+    invariant min(start, index) <= moved <= max(start, index)
+    invariant every other: Layout {
+      if other.is_option(start, chips, room, counter_widths, field_width, space)
+          and other.shows(index)
+          and other.keeps_required(chips)
+          and other.gives(Focus { index, width: best }) {
+        moved == start
+      }
+    }
+
+    decreases max(index - moved, moved - index)
+
     order = keeping_order(chips, room, moved, space)
     if best_width(index, chips, order, counter_widths, field_width, space) is some(width)
         and width >= best {
@@ -47,8 +100,51 @@ fn best_width(
   field_width: Width?,
   space: Space,
 ) -> Width? {
+  proved require is_keeping_order(order, chips, space),
+    index < chips.size,
+    counter_widths.size < chips.size
+
+  claim if result is some(width) {
+    width <= chips[index].full_width and any other: Layout {
+      other.is_option(order.start, chips, order.room, counter_widths, field_width, space)
+        and other.shows(index)
+        and other.gives(Focus { index, width })
+    }
+  }
+
+  claim every rival: Layout {
+    if result is some(width)
+        and rival.is_option(order.start, chips, order.room, counter_widths, field_width, space)
+        and rival.keeps_required(chips) {
+      any other: Layout {
+        other.is_option(order.start, chips, order.room, counter_widths, field_width, space)
+          and other.keeps_required(chips)
+          and other.gives(Focus { index, width })
+      }
+    }
+  }
+
+  claim every other: Layout {
+    if other.is_option(order.start, chips, order.room, counter_widths, field_width, space)
+        and other.shows(index) {
+      result is some(width)
+        and if other.keeps_required(chips) { other.is_within(Focus { index, width }) }
+    }
+  }
+
   fewest = 1 + (order.indexes.find(index) else panic("the order has every chip"))
-  required_count = chips.count(chip => chip.is_required)
+  required_count = order.indexes.partition_point(kept => chips[kept].is_required)
+  prove every at, kept in order.indexes { chips[kept].is_required == (at < required_count) }
+  prove every other: Layout {
+    if other.is_option(order.start, chips, order.room, counter_widths, field_width, space) {
+      other.shows(index) == (other.visible.size >= fewest)
+        and other.keeps_required(chips) == (other.visible.size >= required_count)
+    }
+  } by {
+    shows_only_first(other, order, chips, space)
+    keeps_by_count(other, required_count, order, chips, space)
+  }
+
   if fewest < required_count
       and most_width(index, required_count, chips, order, counter_widths, field_width, space)
         is some(width) {
@@ -69,9 +165,45 @@ fn most_width(
   field_width: Width?,
   space: Space,
 ) -> Width? {
+  proved require is_keeping_order(order, chips, space),
+    index < chips.size,
+    counter_widths.size < chips.size
+  proved require fewest >= 1
+
+  claim if result is some(width) {
+    width <= chips[index].full_width and any other: Layout {
+      other.is_option(order.start, chips, order.room, counter_widths, field_width, space)
+        and other.visible.size >= fewest
+        and other.gives(Focus { index, width })
+    }
+  }
+
+  claim every other: Layout {
+    if other.is_option(order.start, chips, order.room, counter_widths, field_width, space)
+        and other.visible.size >= fewest {
+      result is some(width) and other.is_within(Focus { index, width })
+    }
+  }
+
   // Showing more chips can only help by making the counter narrower.
   var most: Width? = none, narrowest = space.width + 1
   for shown in fewest..counter_widths.size + 1 {
+    invariant if most is some(width) {
+      width <= chips[index].full_width and any other: Layout {
+        other.is_option(order.start, chips, order.room, counter_widths, field_width, space)
+          and other.visible.size >= fewest
+          and other.gives(Focus { index, width })
+      }
+    }
+
+    invariant every other: Layout {
+      if other.is_option(order.start, chips, order.room, counter_widths, field_width, space)
+          and other.visible.size >= fewest
+          and (other.visible.size < shown or counter_widths[other.visible.size - 1] >= narrowest) {
+        most is some(width) and other.is_within(Focus { index, width })
+      }
+    }
+
     counter_width = counter_widths[shown - 1]
     if counter_width >= narrowest { continue }
     narrowest = counter_width
@@ -79,7 +211,9 @@ fn most_width(
     tail = Tail { counter_width, field_width }
     focus = Focus { index, width: most else 0 }
     if has_room(chips, order, shown, tail, focus, space) {
-      most = focus.widened(chips, order, shown, tail, space).width
+      widened = focus.widened(chips, order, shown, tail, space)
+      proof room_has_option(shown, widened, chips, order, counter_widths, field_width, space)
+      most = widened.width
       if most == chips[index].full_width { break }
     } else if not has_room(chips, order, shown, Tail { ..tail, counter_width: 0 }, focus, space) {
       break
@@ -91,6 +225,40 @@ fn most_width(
 
 // No more chips than this can show from any start, since no more copies of the narrowest fit.
 fn most_visible(chips: [Chip], space: Space) -> Size {
-  narrowest = chips.min_by(chip => chip.item().shortest)?.item() else return 0
-  chips.size.partition_point(below => rows.fits(List.filled(below + 1, narrowest), space))
+  claim every other: Layout {
+    every field_width: Width? {
+      if other.accounts_for(chips) and other.fits(chips, space, field_width) {
+        other.visible.size <= result
+      }
+    }
+  }
+
+  shortest = chips.map(chip => chip.item().shortest).min() else return 0
+  most = chips.size.partition_point(below => copies_fit(shortest, below + 1, space))
+  prove every other: Layout {
+    every field_width: Width? {
+      if other.fits(chips, space, field_width) and most < other.visible.size {
+        other.has_slots(shortest, most + 1, space)
+      }
+    }
+  }
+
+  most
+}
+
+fn copies_fit(width: Width, count: Size, space: Space) -> Bool {
+  claim never panics
+  claim terminates
+  claim every other: Layout {
+    if other.has_slots(width, count, space) { result }
+  }
+
+  items = List.filled(count, Item { full: width, shortest: width })
+  prove every other: Layout {
+    if other.has_slots(width, count, space) {
+      is_wrapping(other.visible[..count].map(placed => Slot { ..placed.slot, width }), items, space)
+    }
+  }
+
+  rows.fits(items, space)
 }

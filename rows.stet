@@ -25,6 +25,7 @@ type End { row: Int, x: Width }
 // Returns a slot for each item, or none if they don't all fit even at their shortest.
 pub fn wrap(items: [Item], space: Space) -> List<Slot>? {
   claim if result is some(slots) { is_wrapping(slots, items, space) and is_packed(slots, space) }
+  claim (result is not none) == fits(items, space)
   claim if result is some(slots) { rows_used(slots) <= items.size }
   claim if result is some(slots) { trims_longest_first(slots, items) }
   claim if result is some(slots) { fills_trimmed_rows(slots, items, space) }
@@ -83,7 +84,12 @@ pub fn wrap(items: [Item], space: Space) -> List<Slot>? {
   }
 }
 
-pub fn fits(items: [Item], space: Space) -> Bool { latest_ends(items, 0, space) is not none }
+pub fn fits(items: [Item], space: Space) -> Bool {
+  claim never panics
+  claim terminates
+
+  latest_ends(items, 0, space) is not none
+}
 
 // Returns the highest cap, up to a row's width, at which the items fit.
 fn highest_cap(items: [Item], space: Space) -> Width {

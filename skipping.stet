@@ -16,11 +16,12 @@ type Strip {
   tiers: List<Tier>,
   required_count: Size,
   counter_widths: [Width],
-  field_span: Int,
+  field_width: Width?,
   space: Space,
 }
 
-// Windows begin where they would from one start, and end where they would from another.
+// A window that begins where it would from one start, and ends where it would from another. For a
+// run of starts, that can be what their windows all share, or all that they cover.
 type Window { begins_as: Size, ends_as: Size }
 
 fn Strip.new(
@@ -50,7 +51,7 @@ fn Strip.new(
     tiers,
     required_count: chips.count(chip => chip.is_required),
     counter_widths,
-    field_span: field_span(field_width, space),
+    field_width,
     space,
   }
 }
@@ -58,19 +59,26 @@ fn Strip.new(
 // Returns the first start after this one, on the way to the focus, that can give it its width. That
 // is the focus's own position if no other can.
 fn Strip.next_start(self, start: Size, focus: Focus) -> Size {
-  direction = if start < focus.index { 1 } else { -1 }
-  var skipped = start, run = 1
-  while (focus.index - skipped) * direction > 1 {
-    run = min(run, (focus.index - skipped) * direction - 1)
-    first: Size = skipped + direction
-    last: Size = skipped + run * direction
-    if not @could_show(focus, min(first, last), max(first, last)) {
-      skipped = last
+  proved require start != focus.index
+
+  claim result != start and min(start, focus.index) <= result <= max(start, focus.index)
+
+  // `left` starts are still to be tried, and the `run` that are farthest from the focus come next.
+  distance = max(focus.index - start, start - focus.index)
+  var left = distance - 1, run = 1
+  while left > 0 {
+    invariant 0 <= left < distance and run >= 1
+    decreases (left, run)
+
+    run = min(run, left)
+    low: Size = if start < focus.index { focus.index - left } else { focus.index + left - run + 1 }
+    if not @could_show(focus, low, low + run - 1) {
+      left -= run
       run *= 2
     } else if run > 1 {
       run /= 2
     } else {
-      return first
+      return low
     }
   }
 
@@ -80,12 +88,13 @@ fn Strip.next_start(self, start: Size, focus: Focus) -> Size {
 // Returns false only if no start from low to high can give the focus its width. For a single start,
 // the answer is exact.
 fn Strip.could_show(self, focus: Focus, low: Size, high: Size) -> Bool {
-  var fewest = 0
+  // It takes at least this many chips to reach the focus.
+  var fewest = 1
   for tier in @tiers {
     at = tier.position(focus.index)
-    if tier.members.get(at)?.index == focus.index {
-      fewest = tier.ahead.size
-        + if high <= focus.index { at + 1 - tier.position(high) } else { tier.members.size - at }
+    if at < tier.members.size and tier.members[at].index == focus.index {
+      passed = tier.position(high)
+      fewest = tier.ahead.size + if passed <= at { at + 1 - passed } else { tier.members.size - at }
     }
   }
 
@@ -104,6 +113,8 @@ fn Strip.could_show(self, focus: Focus, low: Size, high: Size) -> Bool {
 
 // Whether some number of chips, from `fewest` up, fits beside its counter.
 fn Strip.can_fit(self, fewest: Int, focus: Focus, window: Window) -> Bool {
+  proved require fewest >= 1
+
   // More chips never leave more room, so it's worked out again only for a counter that might fit,
   // and now and then to see whether any is left.
   var room = 0, next_check = 0
@@ -121,15 +132,15 @@ fn Strip.can_fit(self, fewest: Int, focus: Focus, window: Window) -> Bool {
 
 // Returns the width that this many chips leave for the counter, which is negative if they don't
 // fit.
-fn Strip.counter_room(self, shown: Int, focus: Focus, window: Window) -> Int {
-  tier = @tiers.last_where(tier => tier.ahead.size < shown) else return -1
+fn Strip.counter_room(self, shown: Size, focus: Focus, window: Window) -> Int {
+  tier = @tiers.first_where(tier => 0 < shown - tier.ahead.size <= tier.members.size) else return -1
   count = shown - tier.ahead.size
   var begin = min(tier.position(window.begins_as), tier.members.size - count)
   var end = min(tier.position(window.ends_as) + count, tier.members.size)
 
   // Only a window that reaches the focus is of any use.
   at = tier.position(focus.index)
-  if tier.members.get(at)?.index == focus.index { end = max(end, at + 1) }
+  if at < tier.members.size and tier.members[at].index == focus.index { end = max(end, at + 1) }
 
   var ahead = 0, row = 0, x = 0
   while ahead < tier.ahead.size or begin < end {
@@ -148,10 +159,12 @@ fn Strip.counter_room(self, shown: Int, focus: Focus, window: Window) -> Int {
     x += width + @space.gap
   }
 
-  @space.width - @field_span - if row == @space.max_rows - 1 { x } else { 0 }
+  @space.width - field_span(@field_width, @space) - if row == @space.max_rows - 1 { x } else { 0 }
 }
 
 // How many members come before this index.
 fn Tier.position(self, index: Size) -> Size {
+  claim result <= @members.size
+
   @members.partition_point(member => member.index < index)
 }

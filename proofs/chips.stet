@@ -13,19 +13,73 @@ spec fn is_keeping_order(order: KeepingOrder, chips: [Chip], space: Space) -> Bo
     }
 }
 
-// Whether this layout hides in that order, shows at least that many chips, and holds the tail.
+// Whether each visible chip outlasts each hidden one in that order, whatever start the layout
+// names.
+spec fn Layout.follows(self, order: KeepingOrder, chips: [Chip], space: Space) -> Bool {
+  every index in @hidden {
+    every placed in @visible {
+      outlasts(placed.index, index, chips, order.room, order.start, space)
+    }
+  }
+}
+
+// Whether this layout hides in that order, shows at least that many chips, holds the tail and gives
+// the focus its width.
 spec fn Layout.makes_room(
   self,
   chips: [Chip],
   order: KeepingOrder,
   shown: Int,
   tail: Tail,
+  focus: Focus?,
   space: Space,
 ) -> Bool {
-  @start == order.start
-    and @hides_in_order(chips, order.room, space)
+  @follows(order, chips, space)
     and @visible.size >= shown
     and @holds_tail(chips, tail, space)
+    and @gives(focus)
+}
+
+spec fn is_focus(focus: Focus?, chips: [Chip]) -> Bool {
+  if focus is some(Focus { index, width }) {
+    index < chips.size and width <= chips[index].full_width
+  }
+}
+
+// Whether the focused chip has at least the focus's width, if it shows.
+spec fn Layout.gives(self, focus: Focus?) -> Bool {
+  every placed in @visible {
+    if focus is some(Focus { index, width }) and placed.index == index {
+      placed.slot.width >= width
+    }
+  }
+}
+
+// Whether it has at most that width.
+spec fn Layout.is_within(self, focus: Focus) -> Bool {
+  every placed in @visible {
+    if placed.index == focus.index { placed.slot.width <= focus.width }
+  }
+}
+
+// What `arrange` claims of its layout, apart from how that compares with others.
+spec fn Layout.is_arranged(
+  self,
+  chips: [Chip],
+  order: KeepingOrder,
+  shown: Size,
+  tail: Tail,
+  focus: Focus?,
+  space: Space,
+) -> Bool {
+  @makes_room(chips, order, shown, tail, focus, space)
+    and @start == order.start
+    and @visible.size == shown
+    and @counter?.slot.width == tail.counter_width
+    and @hides_required_last(chips)
+    and @is_packed(space)
+    and @trims_longest_first(chips, focus?.index)
+    and @fills_trimmed_rows(chips, space, tail.field_width)
 }
 
 // Whether this layout places everything, with the tail's field and at least as wide a counter.
@@ -35,10 +89,6 @@ spec fn Layout.holds_tail(self, chips: [Chip], tail: Tail, space: Space) -> Bool
     and if tail.counter_width is some(width) {
       @counter is some(counter) and counter.slot.width >= width
     }
-}
-
-spec fn Layout.shows(self, index: Size) -> Bool {
-  any placed in @visible { placed.index == index }
 }
 
 spec fn Layout.slot_of(self, index: Size) -> Slot {
@@ -61,8 +111,8 @@ spec fn Layout.slots(self, indexes: [Size], tail: Tail, space: Space) -> [Slot] 
 
 // A layout that hides in order shows the start of the keeping order.
 proof fn shows_first(layout: Layout, order: KeepingOrder, chips: [Chip], space: Space) {
-  require is_keeping_order(order, chips, space), layout.start == order.start
-  require layout.accounts_for(chips), layout.hides_in_order(chips, order.room, space)
+  require is_keeping_order(order, chips, space)
+  require layout.accounts_for(chips), layout.follows(order, chips, space)
 
   claim every at in 0..layout.visible.size { layout.shows(order.indexes[at]) }
 
@@ -212,6 +262,7 @@ proof fn trims_like_items(
   slots: [Slot],
   items: [Item],
   field_width: Width?,
+  focus: Focus?,
   space: Space,
 ) {
   require rows.trims_longest_first(slots, items), rows.fills_trimmed_rows(slots, items, space)
@@ -219,7 +270,7 @@ proof fn trims_like_items(
   require every at, placed in layout.visible {
     placed.index < chips.size
       and placed.slot == slots[at]
-      and items[at] == chips[placed.index].item()
+      and items[at] == chips[placed.index].item(least_width(focus, placed.index))
       and every earlier in 0..at { layout.visible[earlier].index < placed.index }
   }
 
@@ -229,5 +280,6 @@ proof fn trims_like_items(
     }
   }
 
-  claim layout.trims_longest_first(chips) and layout.fills_trimmed_rows(chips, space, field_width)
+  claim layout.trims_longest_first(chips, focus?.index)
+    and layout.fills_trimmed_rows(chips, space, field_width)
 }
