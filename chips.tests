@@ -348,9 +348,7 @@ test "skipping lands on the first start that gives the focus a width" (seed: u64
       var nearest = focus.index, start = focus.index + direction
       while 0 <= start <= chips.size + 1 {
         expect strip.next_start(start, focus) == nearest
-        order = keeping_order(chips, room, start, space)
-        if best_width(focus.index, chips, order, counter_widths, field_width, space) is some(width)
-            and width >= focus.width {
+        if focus.shows_from(start, chips, room, counter_widths, field_width, space) {
           nearest = start
         }
 

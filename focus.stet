@@ -20,6 +20,16 @@ fn follow_focus(
 ) -> View {
   proved require index < chips.size, counter_widths.size < chips.size
 
+  // The best width doesn't depend on the start, and the start moves only if it falls short of that.
+  claim result.focus?.width
+    == width_from(index, index, chips, room, counter_widths, field_width, space)
+  claim if result.focus is some(best) {
+    best.shows_from(result.start, chips, room, counter_widths, field_width, space)
+      and if best.shows_from(start, chips, room, counter_widths, field_width, space) {
+        result.start == start
+      }
+  }
+
   claim min(start, index) <= result.start <= max(start, index) and is_focus(result.focus, chips)
   claim if result.focus is some(best) {
     best.index == index and any other: Layout {
@@ -59,54 +69,55 @@ fn follow_focus(
     }
   }
 
-  at_focus = keeping_order(chips, room, index, space)
-  best = best_width(index, chips, at_focus, counter_widths, field_width, space)
+  width = width_from(index, index, chips, room, counter_widths, field_width, space)
     else return View { start, focus: none }
+  best = Focus { index, width }
 
   var moved = start
-  while moved != index {
+  while moved != index
+      and not best.shows_from(moved, chips, room, counter_widths, field_width, space) {
     invariant min(start, index) <= moved <= max(start, index)
-    invariant every other: Layout {
-      if other.is_option(start, chips, room, counter_widths, field_width, space)
-          and other.shows(index)
-          and other.keeps_required(chips)
-          and other.gives(Focus { index, width: best }) {
-        moved == start
-      }
-    }
-
+    invariant moved == start
+      or not best.shows_from(start, chips, room, counter_widths, field_width, space)
     decreases max(index - moved, moved - index)
 
-    order = keeping_order(chips, room, moved, space)
-    if best_width(index, chips, order, counter_widths, field_width, space) is some(width)
-        and width >= best {
-      break
-    }
-
-    strip = Strip(chips, room, counter_widths, field_width, space)
-    moved = strip.next_start(moved, Focus { index, width: best })
+    moved = Strip(chips, room, counter_widths, field_width, space).next_start(moved, best)
   }
 
-  View { start: moved, focus: Focus { index, width: best } }
+  View { start: moved, focus: best }
 }
 
-// Returns the most width that hiding in this order can give the chip at `index`, or none if it
+fn Focus.shows_from(
+  self,
+  start: Size,
+  chips: [Chip],
+  room: Int,
+  counter_widths: [Width],
+  field_width: Width?,
+  space: Space,
+) -> Bool {
+  proved require @index < chips.size, counter_widths.size < chips.size
+
+  width_from(start, @index, chips, room, counter_widths, field_width, space) is some(width)
+    and width >= @width
+}
+
+// Returns the most width that hiding from this start can give the chip at `index`, or none if it
 // can't show. No required chip is hidden for it, if they can all show.
-fn best_width(
+fn width_from(
+  start: Size,
   index: Size,
   chips: [Chip],
-  order: KeepingOrder,
+  room: Int,
   counter_widths: [Width],
   field_width: Width?,
   space: Space,
 ) -> Width? {
-  proved require is_keeping_order(order, chips, space),
-    index < chips.size,
-    counter_widths.size < chips.size
+  proved require index < chips.size, counter_widths.size < chips.size
 
   claim if result is some(width) {
     width <= chips[index].full_width and any other: Layout {
-      other.is_option(order.start, chips, order.room, counter_widths, field_width, space)
+      other.is_option(start, chips, room, counter_widths, field_width, space)
         and other.shows(index)
         and other.gives(Focus { index, width })
     }
@@ -114,10 +125,10 @@ fn best_width(
 
   claim every rival: Layout {
     if result is some(width)
-        and rival.is_option(order.start, chips, order.room, counter_widths, field_width, space)
+        and rival.is_option(start, chips, room, counter_widths, field_width, space)
         and rival.keeps_required(chips) {
       any other: Layout {
-        other.is_option(order.start, chips, order.room, counter_widths, field_width, space)
+        other.is_option(start, chips, room, counter_widths, field_width, space)
           and other.keeps_required(chips)
           and other.gives(Focus { index, width })
       }
@@ -125,18 +136,19 @@ fn best_width(
   }
 
   claim every other: Layout {
-    if other.is_option(order.start, chips, order.room, counter_widths, field_width, space)
+    if other.is_option(start, chips, room, counter_widths, field_width, space)
         and other.shows(index) {
       result is some(width)
         and if other.keeps_required(chips) { other.is_within(Focus { index, width }) }
     }
   }
 
+  order = keeping_order(chips, room, start, space)
   fewest = 1 + (order.indexes.find(index) else panic("the order has every chip"))
   required_count = order.indexes.partition_point(kept => chips[kept].is_required)
   prove every at, kept in order.indexes { chips[kept].is_required == (at < required_count) }
   prove every other: Layout {
-    if other.is_option(order.start, chips, order.room, counter_widths, field_width, space) {
+    if other.is_option(start, chips, room, counter_widths, field_width, space) {
       other.shows(index) == (other.visible.size >= fewest)
         and other.keeps_required(chips) == (other.visible.size >= required_count)
     }

@@ -15,3 +15,23 @@ pub fn layout_with_any_counter(
 
   chips.layout(all, space, count => counter_widths[count], field_width, start, focus)
 }
+
+// Passing back the start that a layout used gives the same layout.
+pub fn nothing_moves(
+  all: [Chip],
+  space: Space,
+  counter_widths: [Width],
+  field_width: Width?,
+  start: Size,
+  focus: Size?,
+) -> Bool {
+  require counter_widths.size == all.size + 1
+
+  claim succeeds and result
+
+  first = layout_with_any_counter(all, space, counter_widths, field_width, start, focus) catch _ {
+    return true
+  }
+
+  first == layout_with_any_counter(all, space, counter_widths, field_width, first.start, focus)
+}
