@@ -293,6 +293,47 @@ test "a chip stays beside the focus if hiding it would cost more room in the cou
   expect found.summary() == (["aaaaaaaaaaaaaaaaaab##"], 9, 0)
 }
 
+test "a start that leaves the focus more than its best width stays, and the chip takes that room" {
+  chips = [rigid(1), chip(20, 3), rigid(7)]
+  widths = [0, 1, 3]
+  space = Space { width: 10 }
+  expect layout(chips, space, n => widths[n], start: 1, focus: 1).summary()
+    == (["bbbbbbb###"], 2, 1)
+  expect layout(chips, space, n => widths[n], start: 0, focus: 1).summary()
+    == (["abbbbbbbb#"], 1, 0)
+}
+
+test "whether the required chips would all show is judged from each start" {
+  // Both show only beside the counter for one chip, so the optional chip has to be the narrow one.
+  wide = Chip { ..chip(20, 3), is_required: true }
+  chips = [rigid(1), wide, wide, rigid(5)]
+  widths = [0, 1, 4, 1]
+  space = Space { width: 8 }
+  expect layout(chips, space, n => widths[n]).summary() == (["abbbccc#"], 1, 0)
+  expect layout(chips, space, n => widths[n], focus: 1).summary() == (["bbbbbbb#"], 3, 1)
+}
+
+test "the view follows the arrow keys back through the list, and forward again" {
+  var start: Size = 6, starts = List<Int>()
+  for focus in [5, 4, 3, 2, 1, 0, 1, 2, 3, 4, 5] {
+    found = scrolled(names(6), start, focus)
+    expect found.visible.any(placed => placed.index == focus and placed.slot.width == 8)
+    start = found.start
+    starts.push(start)
+  }
+
+  expect starts == [6, 6, 3, 2, 1, 0, 0, 1, 2, 3, 4]
+}
+
+test "the largest widths don't overflow while the focus is followed" {
+  most = Size.largest()
+  space = Space { width: most, max_rows: 3, gap: most }
+  found = layout(List.filled(300, chip(most, 0)), space, _ => most, focus: 299)
+
+  // Two empty chips and the gap between them fill the first row.
+  expect found.start == 297 and found.visible.map(placed => placed.slot.width) == [0, 0, most]
+}
+
 test "the start moves on from where the call would fail" {
   chips = [rigid(2)] + List.filled(10, rigid(1))
   space = Space { width: 2, max_rows: 2 }

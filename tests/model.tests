@@ -347,6 +347,28 @@ test "random layouts agree with the model with any start and focus" (seed: u64) 
   }
 }
 
+// Here most chips can show, and a narrower counter often makes up for one more of them.
+test "the focus is followed as in the model through lists of narrow chips" (seed: u64) {
+  var rng = random.new(seed)
+  for _ in 0..10 {
+    required_odds = 1 + rng.below(5)
+    all = List.filled_by(3 + rng.below(10), _ => Chip {
+      full_width: rng.below(14),
+      shortest_width: rng.below(5),
+      is_required: rng.below(required_odds) == 0,
+    })
+
+    Case {
+      all,
+      space: Space { width: 6 + rng.below(6), max_rows: 1 + rng.below(2), gap: rng.below(2) },
+      counter_widths: List.filled_by(all.size + 1, _ => Size(rng.below(9))),
+      field_width: if rng.below(2) == 0 { Size(rng.below(3)) } else { none },
+      start: rng.below(all.size + 3),
+      focus: rng.below(all.size),
+    }.check()
+  }
+}
+
 test "every small layout agrees with the model" {
   var kinds = List<Chip>()
   for (full_width, shortest_width) in [(0, 0), (2, 2), (5, 1), (6, 6)] {
