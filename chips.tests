@@ -382,13 +382,13 @@ test "skipping lands on the first start that gives the focus a width" (seed: u64
     room = space.width - rng.below(5)
     field_width: Width? = if rng.below(2) == 0 { Size(rng.below(4)) } else { none }
     focus = Focus { index: rng.below(chips.size), width: rng.below(space.width) }
-    strip = Strip(chips, room, counter_widths, field_width, space)
+    strip = Strip(focus, chips, room, counter_widths, field_width, space)
 
     // Going outwards from the focus, this is the last start that was seen to work.
     for direction in [-1, 1] {
       var nearest = focus.index, start = focus.index + direction
       while 0 <= start <= chips.size + 1 {
-        expect strip.next_start(start, focus) == nearest
+        expect strip.next_start(start) == nearest
         if focus.shows_from(start, chips, room, counter_widths, field_width, space) {
           nearest = start
         }

@@ -81,7 +81,7 @@ fn follow_focus(
       or not best.shows_from(start, chips, room, counter_widths, field_width, space)
     decreases max(index - moved, moved - index)
 
-    moved = Strip(chips, room, counter_widths, field_width, space).next_start(moved, best)
+    moved = Strip(best, chips, room, counter_widths, field_width, space).next_start(moved)
   }
 
   View { start: moved, focus: best }

@@ -6,73 +6,126 @@
 
 part of chips
 
-// A chip at its shortest width.
-type Entry { index: Size, width: Width }
+// The shortest widths of some chips, with a gap for each. A list has at most 2^48 chips, and each
+// adds at most 2^57.
+type Span = i128 where 0 <= it <= 1 << 105
 
-// The chips of one rank, and all those that outlast them. Both are in the caller's order.
-type Tier { members: List<Entry>, ahead: List<Entry> }
+// `ahead_count` is how many chips of lower ranks come before this one.
+type Member { index: Size, ahead_count: Size }
 
+// The chips of one rank. `ahead` has the running spans of the chips of lower ranks, starting from
+// 0, and `all` has those of both together. Each list is in the caller's order.
+type Tier { members: List<Member>, ahead: List<Span>, all: List<Span> }
+  where ahead.size > 0
+    and all.size == ahead.size + members.size
+    and every member in members { member.ahead_count < ahead.size }
+
+// `tiers` has the focused chip at the width that it should get, and `unwidened` has it at its
+// shortest. For each counter, `next_narrower` has the position of the next that's narrower, or else
+// the number of counters.
 type Strip {
   tiers: List<Tier>,
+  unwidened: List<Tier>,
   required_count: Size,
+  focus: Size,
   counter_widths: [Width],
+  next_narrower: List<Size>,
   field_width: Width?,
   space: Space,
-}
+} where next_narrower.size == counter_widths.size and every at, next in next_narrower { next > at }
 
 // A window that begins where it would from one start, and ends where it would from another. For a
 // run of starts, that can be what their windows all share, or all that they cover.
 type Window { begins_as: Size, ends_as: Size }
 
 fn Strip.new(
+  focus: Focus,
   chips: [Chip],
   room: Int,
   counter_widths: [Width],
   field_width: Width?,
   space: Space,
 ) -> Strip {
-  ranks = chips.map(chip => chip.rank(room, space))
-  var tiers = List<Tier>()
-  for rank in Set.of(ranks).keys().sorted() {
-    var tier = Tier { members: [], ahead: [] }
-    for index, chip in chips {
-      entry = Entry { index, width: chip.item().shortest }
-      if ranks[index] == rank {
-        tier.members.push(entry)
-      } else if ranks[index] < rank {
-        tier.ahead.push(entry)
-      }
-    }
-
-    tiers.push(tier)
-  }
-
+  ranks = Set.of(chips.map(chip => chip.rank(room, space))).keys()
   Strip {
-    tiers,
+    tiers: ranks.map(rank => Tier(rank, focus, chips, room, space)),
+    unwidened: ranks.map(rank => Tier(rank, none, chips, room, space)),
     required_count: chips.count(chip => chip.is_required),
+    focus: focus.index,
     counter_widths,
+    next_narrower: next_narrower(counter_widths),
     field_width,
     space,
   }
 }
 
+fn Tier.new(
+  rank: (Bool, Bool, Bool),
+  focus: Focus?,
+  chips: [Chip],
+  room: Int,
+  space: Space,
+) -> Tier {
+  var members = List<Member>(), ahead: List<Span> = [0], all: List<Span> = [0]
+  var ahead_span: Span = 0, all_span: Span = 0
+  for index, chip in chips {
+    invariant ahead.size > 0 and all.size == ahead.size + members.size
+    invariant every member in members { member.ahead_count < ahead.size }
+    invariant ahead_span <= all_span <= i128(index) * (1 << 57)
+
+    if chip.rank(room, space) > rank { continue }
+    span = chip.item(least_width(focus, index)).shortest + space.gap
+    all_span += span
+    all.push(all_span)
+    if chip.rank(room, space) == rank {
+      members.push(Member { index, ahead_count: ahead.size - 1 })
+    } else {
+      ahead_span += span
+      ahead.push(ahead_span)
+    }
+  }
+
+  Tier { members, ahead, all }
+}
+
+fn next_narrower(widths: [Width]) -> List<Size> {
+  claim result.size == widths.size and every at, next in result { next > at }
+
+  var found = List<Size>.filled(widths.size, widths.size)
+  for at, width in reverse widths {
+    invariant found.size == widths.size and every i, next in found { next > i }
+
+    var next: Size = at + 1
+    while next < widths.size and widths[next] >= width {
+      invariant next > at
+      decreases widths.size - min(next, widths.size)
+
+      next = found[next]
+    }
+
+    found[at] = next
+  }
+
+  found
+}
+
 // Returns the first start after this one, on the way to the focus, that can give it its width. That
 // is the focus's own position if no other can.
-fn Strip.next_start(self, start: Size, focus: Focus) -> Size {
-  proved require start != focus.index
+fn Strip.next_start(self, start: Size) -> Size {
+  proved require start != @focus
 
-  claim result != start and min(start, focus.index) <= result <= max(start, focus.index)
+  claim result != start and min(start, @focus) <= result <= max(start, @focus)
 
   // `left` starts are still to be tried, and the `run` that are farthest from the focus come next.
-  distance = max(focus.index - start, start - focus.index)
+  distance = max(@focus - start, start - @focus)
   var left = distance - 1, run = 1
   while left > 0 {
     invariant 0 <= left < distance and run >= 1
     decreases (left, run)
 
     run = min(run, left)
-    low: Size = if start < focus.index { focus.index - left } else { focus.index + left - run + 1 }
-    if not @could_show(focus, low, low + run - 1) {
+    low: Size = if start < @focus { @focus - left } else { @focus + left - run + 1 }
+    if not @could_show(low, low + run - 1) {
       left -= run
       run *= 2
     } else if run > 1 {
@@ -82,49 +135,44 @@ fn Strip.next_start(self, start: Size, focus: Focus) -> Size {
     }
   }
 
-  focus.index
+  @focus
 }
 
 // Returns false only if no start from low to high can give the focus its width. For a single start,
 // the answer is exact.
-fn Strip.could_show(self, focus: Focus, low: Size, high: Size) -> Bool {
+fn Strip.could_show(self, low: Size, high: Size) -> Bool {
   // It takes at least this many chips to reach the focus.
   var fewest = 1
   for tier in @tiers {
-    at = tier.position(focus.index)
-    if at < tier.members.size and tier.members[at].index == focus.index {
+    if tier.find(@focus) is some(at) {
       passed = tier.position(high)
-      fewest = tier.ahead.size + if passed <= at { at + 1 - passed } else { tier.members.size - at }
+      fewest = tier.ahead_count()
+        + if passed <= at { at + 1 - passed } else { tier.members.size - at }
     }
   }
 
   // If the required chips can all show from each of these starts, then they have to.
   if fewest < @required_count
-      and @can_fit(
-        @required_count,
-        Focus { ..focus, width: 0 },
-        Window { begins_as: low, ends_as: high },
-      ) {
+      and @can_fit(@required_count, @unwidened, Window { begins_as: low, ends_as: high }) {
     fewest = @required_count
   }
 
-  @can_fit(fewest, focus, Window { begins_as: high, ends_as: low })
+  @can_fit(fewest, @tiers, Window { begins_as: high, ends_as: low })
 }
 
 // Whether some number of chips, from `fewest` up, fits beside its counter.
-fn Strip.can_fit(self, fewest: Int, focus: Focus, window: Window) -> Bool {
+fn Strip.can_fit(self, fewest: Int, tiers: [Tier], window: Window) -> Bool {
   proved require fewest >= 1
 
-  // More chips never leave more room, so it's worked out again only for a counter that might fit,
-  // and now and then to see whether any is left.
-  var room = 0, next_check = 0
-  for shown in fewest..@counter_widths.size + 1 {
-    counter_width = @counter_widths[shown - 1]
-    if counter_width > room and shown < next_check { continue }
-    room = @counter_room(shown, focus, window)
-    if counter_width <= room { return true }
-    if room < 0 { return false }
-    next_check = 2 * shown
+  // More chips never leave more room, so only a narrower counter can help.
+  var at = fewest - 1, room = i128(@space.width)
+  while at < @counter_widths.size and room >= 0 {
+    invariant at >= 0
+    decreases @counter_widths.size - min(at, @counter_widths.size)
+
+    if @counter_widths[at] <= room { room = @counter_room(at + 1, tiers, window) }
+    if @counter_widths[at] <= room { return true }
+    at = @next_narrower[at]
   }
 
   false
@@ -132,39 +180,67 @@ fn Strip.can_fit(self, fewest: Int, focus: Focus, window: Window) -> Bool {
 
 // Returns the width that this many chips leave for the counter, which is negative if they don't
 // fit.
-fn Strip.counter_room(self, shown: Size, focus: Focus, window: Window) -> Int {
-  tier = @tiers.first_where(tier => 0 < shown - tier.ahead.size <= tier.members.size) else return -1
-  count = shown - tier.ahead.size
-  var begin = min(tier.position(window.begins_as), tier.members.size - count)
-  var end = min(tier.position(window.ends_as) + count, tier.members.size)
+fn Strip.counter_room(self, shown: Size, tiers: [Tier], window: Window) -> i128 {
+  tier =
+    tiers.first_where(tier => 0 < shown - tier.ahead_count() <= tier.members.size) else return -1
+  count = shown - tier.ahead_count()
+  begin = min(tier.position(window.begins_as), tier.members.size - count)
+  var end = (tier.position(window.ends_as) + count).clamp(begin, tier.members.size)
 
   // Only a window that reaches the focus is of any use.
-  at = tier.position(focus.index)
-  if at < tier.members.size and tier.members[at].index == focus.index { end = max(end, at + 1) }
+  if tier.find(@focus) is some(at) { end = max(end, at + 1) }
 
-  var ahead = 0, row = 0, x = 0
-  while ahead < tier.ahead.size or begin < end {
-    is_member = begin < end
-      and (ahead == tier.ahead.size or tier.members[begin].index < tier.ahead[ahead].index)
-    entry = if is_member { tier.members[begin] } else { tier.ahead[ahead] }
-    if is_member { begin += 1 } else { ahead += 1 }
+  // Each row takes as many chips as keep its span within the limit.
+  limit = @space.width + @space.gap
+  visible_count = tier.ahead_count() + end - begin
+  total = tier.span(visible_count, begin, end)
+  var done: i128 = 0, rows_left = @space.max_rows - 1
+  while total - done > limit {
+    invariant -(1 << 107) <= done <= 1 << 107 and rows_left >= 0
+    decreases rows_left
 
-    width = max(entry.width, least_width(focus, entry.index))
-    if x + width > @space.width {
-      if width > @space.width or row == @space.max_rows - 1 { return -1 }
-      row += 1
-      x = 0
-    }
-
-    x += width + @space.gap
+    placed =
+      visible_count.partition_point(below => tier.span(below + 1, begin, end) - done <= limit)
+    next = tier.span(placed, begin, end)
+    if rows_left == 0 or next == done { return -1 }
+    done = next
+    rows_left -= 1
   }
 
-  @space.width - field_span(@field_width, @space) - if row == @space.max_rows - 1 { x } else { 0 }
+  used: i128 = if rows_left == 0 { total - done } else { 0 }
+  @space.width - field_span(@field_width, @space) - used
 }
+
+// The span of the first `count` visible chips, when the members from `begin` up to `end` show.
+fn Tier.span(self, count: Size, begin: Size, end: Size) -> i128 {
+  proved require begin <= end <= @members.size,
+    begin < @members.size,
+    count <= @ahead_count() + end - begin
+
+  claim -(1 << 107) <= result <= 1 << 107
+
+  // This many chips of lower ranks come before the window's first member, and before its last.
+  first = @members[begin].ahead_count
+  last = @members[max(begin, end - 1)].ahead_count
+  if count <= first { return @ahead[count] }
+
+  passed = i128(@all[first + begin]) - @ahead[first]
+  if count + begin <= last + end { return @all[count + begin] - passed }
+  @all[last + end] - passed + @ahead[count - (end - begin)] - @ahead[last]
+}
+
+fn Tier.ahead_count(self) -> Size { @ahead.size - 1 }
 
 // How many members come before this index.
 fn Tier.position(self, index: Size) -> Size {
   claim result <= @members.size
 
   @members.partition_point(member => member.index < index)
+}
+
+fn Tier.find(self, index: Size) -> Size? {
+  claim if result is some(at) { at < @members.size }
+
+  at = @position(index)
+  if at < @members.size and @members[at].index == index { at } else { none }
 }

@@ -84,6 +84,22 @@ fn check_jumps() {
     last,
     last - 25,
   )
+
+  // The same, with hundreds of chips in view from each start.
+  var slivers = List.filled(chip_count, rigid(1))
+  slivers[last - 300] = rigid(0)
+  slivers[0] = packed[0]
+  slivers[1] = rigid(301, is_required: true)
+  slivers[last] = packed[last]
+  check_jump(
+    "every start, crowded",
+    slivers,
+    Space { ..space, gap: 0 },
+    count => if count == chip_count - 303 { 69 } else { 72 },
+    0,
+    last,
+    last - 599,
+  )
 }
 
 fn main() {
