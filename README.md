@@ -56,9 +56,55 @@ smaller unit. `field_width` is the least that the field needs. Leave it out if t
 | `counter` | Its `count` and `slot`, right after the last chip, or none if nothing is hidden |
 | `field` | A slot that runs to the end of the last row, or none if you didn't ask for one |
 | `row_count` | How many rows were used |
+| `start` | The start that was used, to pass in next time |
 
 A slot has a `row` that counts from 0, an `x` from the start of the row, and a `width`. If that's
 less than a chip's full width, shorten its label to match.
+
+## Scrolling, and the chip in use
+`start` is where the view begins, and `focus` is the chip that the keyboard is on. Both are
+positions in your list, counted from 0, and you can leave out either.
+
+- **While someone types,** pass the size of your list as the start, and no focus. That shows the
+  newest chips. To keep the newest one whole too, give it the focus.
+- **For the arrow keys,** move the focus, and pass back the last layout's `start`. The view then
+  moves only when it has to.
+
+```stet
+import ui/chips { Chip, Space }
+
+fn measure_counter(count: Size) -> Size { 16 + 8 * "+{count}".size }
+
+// Draws the chips, and returns the start to pass in next time.
+fn draw(tags: [Chip], start: Size, focus: Size?) -> Size {
+  space = Space { width: 400, max_rows: 1, gap: 4 }
+  layout = chips.layout(tags, space, measure_counter, field_width: 40, start: start, focus: focus)
+  widths = layout.visible.map(chip => "{chip.index} ({chip.slot.width})")
+  Console.print("start {layout.start}: {widths.join(", ")}")
+  layout.start
+}
+
+fn main() {
+  tags = List.filled(8, Chip { full_width: 180, shortest_width: 60 })
+
+  // Someone has just typed the eighth address.
+  var start = draw(tags, tags.size, none)
+
+  // They press the left arrow five times.
+  for focus in reverse 3..tags.size { start = draw(tags, start, focus) }
+}
+```
+```text
+start 8: 3 (61), 4 (61), 5 (61), 6 (61), 7 (60)
+start 8: 5 (66), 6 (66), 7 (180)
+start 8: 5 (66), 6 (180), 7 (66)
+start 8: 5 (180), 6 (66), 7 (66)
+start 4: 4 (180), 5 (66), 6 (66)
+start 3: 3 (180), 4 (66), 5 (66)
+```
+
+The focus doesn't make an optional chip required. So if required chips fill the rows, it can be on a
+chip that's hidden, which you can tell from `hidden`.
 
 ## How it decides
 1. **Wrap.** Chips keep their full width while there are rows to spare. One that's wider than a row
@@ -66,11 +112,20 @@ less than a chip's full width, shorten its label to match.
 2. **Trim.** The longest chips are trimmed first, and none below its `shortest_width`. That holds
    across rows: a long chip stays whole only if trimming it wouldn't help a shorter one. A chip
    whose shortest width is over its full one keeps its full one.
-3. **Hide.** Optional chips are hidden from the end, and then required ones, until the rest fit with
-   the counter for that number. A chip that no row can hold goes first among its kind. If there's
-   only one row, next go the chips that wouldn't fit in it even alone, beside the field and the
-   counter for all the others. The chips that stay get back any room that's left. A larger number
-   may have a narrower counter, as "ten" is narrower than "three".
+3. **Hide.** Optional chips are hidden, and then required ones, until the rest fit with the counter
+   for that number. A chip that no row can hold goes first among its kind. If there's only one row,
+   next go the chips that wouldn't fit in it even alone, beside the field and the counter for all
+   the others. In each of these groups, the chips before the start go from the first on, and then
+   the others from the end. The chips that stay get back any room that's left. A larger number may
+   have a narrower counter, as "ten" is narrower than "three".
+4. **Widen the focus.** The focused chip is trimmed last: it takes what it could with the others at
+   their shortest. More chips are hidden, in the same order, until it has its best width, which is
+   the most that such hiding can give it with the start at it. But that never brings a counter where
+   all the chips would fit, or hides a required chip where they would all show from the same start.
+   A focus is ignored if it names no chip, or if that chip would be hidden even with the start at
+   it.
+5. **Move the start.** If the focused chip can't show at its best width from your start, the start
+   moves towards it, to the first position from which it can.
 
 The call fails with `TooNarrow.for_field` if the field is wider than a row, and with
 `TooNarrow.for_counter` if the counter can't fit however many chips are hidden in that order.
@@ -80,10 +135,15 @@ The counter is measured at most once for each number, and not at all if every ch
 each width that they end up at, so it slows down if thousands of rows are trimmed in a fine unit. In
 64ths of a pixel, 300 trimmed rows took 30 ms, 3,000 took 2 s and 30,000 took 32 s.
 
+With 200,000 chips in three rows, a jump of the focus from one end to the other takes 20 to 40 ms,
+or about 230 ms if each start on the way has to be tried. It took up to 750 ms in rows that held
+more than 10,000 chips. With a focus, the counter is measured for every number that it could show if
+each chip were as narrow as the narrowest.
+
 ## What's proved
-These are the claims on `layout` in chips.stet. They hold for all chips and spaces, and for any
-counter whose width depends only on its number (proved.stet). They assume that std does what it
-says.
+These are the claims on `layout` in chips.stet. They hold for all chips and spaces, with any start
+and focus, and for any counter whose width depends only on its number (proved.stet). They assume
+that std does what it says.
 
 **Positions**
 - Each chip is either visible or hidden, and both lists keep your order.
@@ -96,14 +156,19 @@ says.
 **Hiding**
 - If there's any way to show every chip in order, with the field and with trimming, then the call
   succeeds and there's no counter.
-- Chips are hidden in the order given above. So if a required chip is hidden, so is every optional
-  one.
-- No layout that hides chips in that order hides fewer, however it wraps and trims them. One that
-  chose other chips to hide might, even among the required ones.
+- Chips are hidden in the order given above, for the start that's returned. So if a required chip is
+  hidden, so is every optional one.
+- No layout that hides chips in that order hides fewer, however it wraps and trims them, unless it
+  hides the focused chip or makes it narrower. One that chose other chips to hide might, even among
+  the required ones.
+- No required chip is hidden if a layout in that order could show them all.
 - If some chip could show alone, then the call succeeds and shows at least one chip. Where there are
   required chips, only those count.
 
 **Trimming**
+
+The focused chip is an exception to the second, third and fourth of these. It may be wider than a
+trimmed chip, and the layouts that are compared leave it at least as wide.
 - No chip is wider than its full width, or trimmed below its shortest.
 - However the rows were broken, no chip could be made wider without trimming another to that chip's
   present width or less.
@@ -113,20 +178,34 @@ says.
   just one unit more. That's where the units go that can't be shared evenly.
 - A row that has a trimmed chip has no room to spare, and a field there gets just what it asked for.
 
+**The focus and the start**
+- If the focused chip could show with the start at it, then the call succeeds and shows it. No
+  layout with the same visible chips makes it wider.
+- If there's a counter, the focused chip is as wide as in any layout that has the start at it and
+  hides no required chip.
+- The start comes back as you gave it, or else has moved towards a focused chip that shows, and not
+  past it. It stays if that chip could show as wide from there with no required chip hidden.
+- If you pass back the start that you were given, and change nothing else, you get the same layout.
+
 **Failing**
 - The call fails with `for_field` exactly when the field is wider than a row.
-- It fails with `for_counter` only if no number of chips, hidden in that order, gives a layout.
+- It fails with `for_counter` only if no number of chips, hidden in the order for your start, gives a
+  layout.
 - The call ends and doesn't panic, provided that the same is true of your function.
 
 ## What's only tested
-The claims on `layout` don't settle ties between rows, or say how often your function is called.
-These are checked on random cases of up to nine chips, and on every mix of three from a small set,
-with a slow model that works out every slot (tests/model.tests):
+These are checked on random cases of up to twelve chips, with a slow model that works out every slot
+(tests/model.tests). With no start or focus, so is every mix of three from a small set.
+- A start that moves stops at the first position that gives the focused chip its best width.
+- Where required chips are hidden anyway, the focused chip still gets its best width, and the start
+  stays if it can.
+- No chip is hidden to give the focused one more than its best width.
+- A focus whose chip would be hidden even with the start at it changes nothing.
 - Each row takes as many chips as fit at their final widths.
 - Where chips in different rows tie, the earlier one gets the room.
 - While there are rows to spare, only a chip that's wider than a row is trimmed.
 - The counter is measured once at most for each number, only for numbers from 1 to the number of
   chips, and not at all if every chip fits.
 
-test/large.stet lays out 200,000 chips and checks how many show. The times above were measured by
-hand.
+test/large.stet lays out 200,000 chips, and checks how many show, or where a jump of the focus leaves
+the start. The times above were measured by hand.

@@ -49,7 +49,7 @@ type KeepingOrder { indexes: List<Size>, room: Int, start: Size }
 // `measure_counter` returns the width of the counter for a number of hidden chips. `field_width` is
 // the least that the typing field needs, or none if there's no field. `start` is the position
 // in the list where the view begins, and may be past the end. `focus` is the position of the chip
-// that the keyboard is on.
+// that the keyboard is on. That chip is trimmed last, and the start moves to keep it in view.
 pub fn layout(
   chips: [Chip],
   space: Space,
