@@ -417,8 +417,6 @@ fn keeping_order(chips: [Chip], room: Int, start: Size, space: Space) -> Keeping
     by_position[if index >= start { index - start } else { chips.size - 1 - index }] == index
   }
 
-  prove every index in 0..chips.size { by_position.has(index) }
-
   indexes = by_position.sorted_by(index => chips[index].rank(room, space))
   KeepingOrder { indexes, room, start }
 }

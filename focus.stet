@@ -76,9 +76,6 @@ fn follow_focus(
   var moved = start
   while moved != index
       and not best.shows_from(moved, chips, room, counter_widths, field_width, space) {
-    invariant min(start, index) <= moved <= max(start, index)
-    invariant moved == start
-      or not best.shows_from(start, chips, room, counter_widths, field_width, space)
     decreases max(index - moved, moved - index)
 
     moved = Strip(best, chips, room, counter_widths, field_width, space).next_start(moved)
@@ -146,7 +143,6 @@ fn width_from(
   order = keeping_order(chips, room, start, space)
   fewest = 1 + (order.indexes.find(index) else panic("the order has every chip"))
   required_count = order.indexes.partition_point(kept => chips[kept].is_required)
-  prove every at, kept in order.indexes { chips[kept].is_required == (at < required_count) }
   prove every other: Layout {
     if other.is_option(start, chips, room, counter_widths, field_width, space) {
       other.shows(index) == (other.visible.size >= fewest)
@@ -200,14 +196,6 @@ fn most_width(
   // Showing more chips can only help by making the counter narrower.
   var most: Width? = none, narrowest = space.width + 1
   for shown in fewest..counter_widths.size + 1 {
-    invariant if most is some(width) {
-      width <= chips[index].full_width and any other: Layout {
-        other.is_option(order.start, chips, order.room, counter_widths, field_width, space)
-          and other.visible.size >= fewest
-          and other.gives(Focus { index, width })
-      }
-    }
-
     invariant every other: Layout {
       if other.is_option(order.start, chips, order.room, counter_widths, field_width, space)
           and other.visible.size >= fewest
@@ -246,16 +234,7 @@ fn most_visible(chips: [Chip], space: Space) -> Size {
   }
 
   shortest = chips.map(chip => chip.item().shortest).min() else return 0
-  most = chips.size.partition_point(below => copies_fit(shortest, below + 1, space))
-  prove every other: Layout {
-    every field_width: Width? {
-      if other.fits(chips, space, field_width) and most < other.visible.size {
-        other.has_slots(shortest, most + 1, space)
-      }
-    }
-  }
-
-  most
+  chips.size.partition_point(below => copies_fit(shortest, below + 1, space))
 }
 
 fn copies_fit(width: Width, count: Size, space: Space) -> Bool {

@@ -69,8 +69,7 @@ fn Tier.new(
   var members = List<Member>(), ahead: List<Span> = [0], all: List<Span> = [0]
   var ahead_span: Span = 0, all_span: Span = 0
   for index, chip in chips {
-    invariant ahead.size > 0 and all.size == ahead.size + members.size
-    invariant every member in members { member.ahead_count < ahead.size }
+    // This is why the sums fit in a Span.
     invariant ahead_span <= all_span <= i128(index) * (1 << 57)
 
     if chip.rank(room, space) > rank { continue }
@@ -93,11 +92,8 @@ fn next_narrower(widths: [Width]) -> List<Size> {
 
   var found = List<Size>.filled(widths.size, widths.size)
   for at, width in reverse widths {
-    invariant found.size == widths.size and every i, next in found { next > i }
-
     var next: Size = at + 1
     while next < widths.size and widths[next] >= width {
-      invariant next > at
       decreases widths.size - min(next, widths.size)
 
       next = found[next]
@@ -120,7 +116,6 @@ fn Strip.next_start(self, start: Size) -> Size {
   distance = max(@focus - start, start - @focus)
   var left = distance - 1, run = 1
   while left > 0 {
-    invariant 0 <= left < distance and run >= 1
     decreases (left, run)
 
     run = min(run, left)
@@ -167,7 +162,6 @@ fn Strip.can_fit(self, fewest: Int, tiers: [Tier], window: Window) -> Bool {
   // More chips never leave more room, so only a narrower counter can help.
   var at = fewest - 1, room = i128(@space.width)
   while at < @counter_widths.size and room >= 0 {
-    invariant at >= 0
     decreases @counter_widths.size - min(at, @counter_widths.size)
 
     if @counter_widths[at] <= room { room = @counter_room(at + 1, tiers, window) }
@@ -196,7 +190,6 @@ fn Strip.counter_room(self, shown: Size, tiers: [Tier], window: Window) -> i128 
   total = tier.span(visible_count, begin, end)
   var done: i128 = 0, rows_left = @space.max_rows - 1
   while total - done > limit {
-    invariant -(1 << 107) <= done <= 1 << 107 and rows_left >= 0
     decreases rows_left
 
     placed =

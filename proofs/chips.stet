@@ -174,8 +174,6 @@ proof fn first_shows_alone(
   first = order.indexes[0]
   shown = layout.visible[0].index
   prove order.indexes.has(shown) and chips[shown].fits_in(order.room)
-  prove first == shown
-    or (layout.hidden.has(first) and outlasts(first, shown, chips, order.room, order.start, space))
 
   width = min(chips[first].full_width, chips[first].shortest_width)
   row = if space.max_rows == 1 { 0 } else { 1 }

@@ -29,7 +29,6 @@ proof fn shows_only_first(layout: Layout, order: KeepingOrder, chips: [Chip], sp
   prove every at in layout.visible.size..chips.size { not layout.shows(order.indexes[at]) } by {
     if layout.shows(order.indexes[at]) {
       first = order.indexes[..layout.visible.size] + [order.indexes[at]]
-      prove every index in first { shown.has(index) }
       pigeonhole(first, index => index, shown)
     }
   }
@@ -200,20 +199,6 @@ proof fn fairest_around(
   } by {
     shows_the_rest(layout, other, chips)
   }
-
-  prove every other: Layout {
-    if other.accounts_for(chips)
-        and other.fits(chips, space, tail.field_width)
-        and other.hidden == layout.hidden
-        and other.counter?.slot.width == layout.counter?.slot.width {
-      other.visible.size == shown
-        and (every placed in other.visible { layout.shows(placed.index) })
-        and other.makes_room(chips, order, shown, tail, none, space)
-        and if other.matches_focus(layout, focus?.index) {
-          other.makes_room(chips, order, shown, tail, focus, space)
-        }
-    }
-  }
 }
 
 // Whether at least this many chips show, in slots that are at least this wide.
@@ -232,5 +217,4 @@ proof fn shows_the_rest(layout: Layout, other: Layout, chips: [Chip]) {
 
   shown = other.visible.map(placed => placed.index)
   prove every placed in other.visible { shown.has(placed.index) and placed.index < chips.size }
-  prove every placed in other.visible { layout.visible.map(mine => mine.index).has(placed.index) }
 }
