@@ -66,7 +66,7 @@ less than a chip's full width, shorten its label to match.
 positions in your list, counted from 0, and you can leave out either.
 
 - **While someone types,** pass the size of your list as the start, and no focus. That shows the
-  newest chips. To keep the newest one whole too, give it the focus.
+  newest chips. To keep the newest one readable too, give it the focus.
 - **For the arrow keys,** move the focus, and pass back the last layout's `start`. The view then
   moves only when it has to.
 
@@ -141,8 +141,8 @@ more than 10,000 chips. With a focus, the counter is measured for every number t
 each chip were as narrow as the narrowest.
 
 ## What's proved
-These are the claims on `layout` in chips.stet. They hold for all chips and spaces, with any start
-and focus, and for any counter whose width depends only on its number (proved.stet). They assume
+These are the claims on `layout` in chips.stet and proved.stet. They hold for all chips and spaces,
+with any start and focus, and for any counter whose width depends only on its number. They assume
 that std does what it says.
 
 **Positions**
@@ -189,8 +189,8 @@ trimmed chip, and the layouts that are compared leave it at least as wide.
 
 **Failing**
 - The call fails with `for_field` exactly when the field is wider than a row.
-- It fails with `for_counter` only if no number of chips, hidden in the order for your start, gives a
-  layout.
+- It fails with `for_counter` only if no number of chips, hidden in the order for your start, gives
+  a layout.
 - The call ends and doesn't panic, provided that the same is true of your function.
 
 ## What's only tested
@@ -207,5 +207,5 @@ These are checked on random cases of up to twelve chips, with a slow model that 
 - The counter is measured once at most for each number, only for numbers from 1 to the number of
   chips, and not at all if every chip fits.
 
-test/large.stet lays out 200,000 chips, and checks how many show, or where a jump of the focus leaves
-the start. The times above were measured by hand.
+test/large.stet lays out 200,000 chips, and checks how many show, or where a jump of the focus
+leaves the start. The times above were measured by hand.

@@ -42,7 +42,7 @@ fn rigid(width: Size, is_required: Bool = false) -> Chip {
   Chip { full_width: width, shortest_width: width, is_required }
 }
 
-// A search that ordered the chips afresh for each start would take an hour for most of these.
+// A search that ordered the chips afresh for each start would take many minutes for most of these.
 fn check_jumps() {
   last = chip_count - 1
   space = Space { width: 600, max_rows: 3, gap: 4 }
