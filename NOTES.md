@@ -1,11 +1,17 @@
 # Notes
 
 ## Open questions
-None.
+- **Should the limit hide chips when they would all fit?** Today it doesn't: three chips that fit
+  all show, with no counter, even with a limit of 2. The ticket on the limit says that chips over it
+  are hidden, but SPEC.md and rule 4 say that the counter never appears when all the chips would fit
+  without it. The ticket doesn't name that rule, and none of its cases has more chips than the limit
+  that all fit, so the rule stands. The cost is that a field can still fill up with stubs, and drops
+  to the limit only at the first chip that doesn't fit. For the limit to win, SPEC.md and rule 4
+  need an exception.
 
 ## Rules that must always hold
 1. No chip is lost: each one is either visible or hidden, and the counter shows exactly how many are
-   hidden.
+   hidden, whether for room or for the limit.
 2. The counter and the typing field get all the room that they need, at the end of the last row.
 3. Nothing overlaps, sticks out of its row, or lands below the rows that I allowed.
 4. I never see a counter when all my chips would fit without it, even if that takes trimming.
@@ -14,16 +20,18 @@ None.
 7. The focused chip is trimmed last. Of the others, the longest are trimmed first, whatever rows
    they're in. None is trimmed below its shortest width.
 8. Chips are hidden in the order that README.md gives for the start that's used, and no more of them
-   than that order needs, or than it takes to give the focused chip its best width. The call fails
-   only if no number of them gives a layout.
+   than that order and my limit need, or than it takes to give the focused chip its best width. The
+   call fails only if no number of them gives a layout that keeps to the limit.
 9. I never see just a counter when one of my chips could show alone without breaking rule 6.
 10. I can always see the chip that has the focus, if it would show with the start at it.
 11. Widening the focused chip never hides a required chip where, from the same start, they would
     all show.
 12. The start moves only towards the focus, and only until that chip can show at its best width.
 13. If I pass back the start that I was given, and change nothing else, nothing moves.
+14. I never see more chips beside the counter than the limit that I set.
 
-They hold with any start and any focus.
+They hold with any start, focus and limit. In rules 10 to 12, what would show and the best width are
+judged among the layouts that keep to rule 14.
 
 ## Other rules
 - The field always gets the width that the caller asked for, so a chip may be hidden to make room
@@ -43,6 +51,8 @@ They hold with any start and any focus.
 - A focus that's ignored gets no extra width, even if its chip shows from the given start.
 - Another start can leave the focused chip more than its best width, by way of a narrower counter.
   It then takes that room, but no chip is hidden to give it more than its best.
+- The limit isn't passed to let the counter fit. If the last row holds "+9" but not "+10", eleven
+  chips that don't all fit fail with a limit of 1, though a limit of 2 may give a layout.
 - A row that has a trimmed chip is filled exactly. Width that can't be shared evenly goes to its
   first trimmed chips, one unit each.
 - Where chips of the same width compete for room, the earlier one gets it, so the crowding tends to
