@@ -13,6 +13,9 @@ pub type RowCount = rows.RowCount
 pub type Space = rows.Space
 pub type Slot = rows.Slot
 
+// The most chips that may show beside the counter.
+pub type Limit = Int where it >= 1
+
 // A chip may be given any width from its shortest to its full one. If its shortest is the wider of
 // the two, as "A…" can be wider than "Al", it's never trimmed.
 pub data Chip { full_width: Width, shortest_width: Width, is_required: Bool = false }
@@ -50,6 +53,8 @@ type KeepingOrder { indexes: List<Size>, room: Int, start: Size }
 // the least that the typing field needs, or none if there's no field. `start` is the position
 // in the list where the view begins, and may be past the end. `focus` is the position of the chip
 // that the keyboard is on. That chip is trimmed last, and the start moves to keep it in view.
+// `limit` is the most chips that show beside the counter. If they all fit without one, they all
+// show, whatever the limit.
 pub fn layout(
   chips: [Chip],
   space: Space,
@@ -57,6 +62,7 @@ pub fn layout(
   field_width: Width? = none,
   start: Size = 0,
   focus: Size? = none,
+  limit: Limit? = none,
 ) -> Layout fails TooNarrow {
   // The most width that a chip could have if it showed alone. A single row has to hold the counter
   // for all the other chips too, and the field.
@@ -251,6 +257,9 @@ pub fn layout(
     return found
   }
 
+  // From here on there's a counter, so at least one chip is hidden, and the limit applies.
+  most_allowed = min(chips.size - 1, limit else chips.size)
+
   // The counter is measured in advance for one visible chip, or for every number that could show if
   // there's a focus to follow.
   most_shown = if chips.size <= 1 {
@@ -258,7 +267,7 @@ pub fn layout(
   } else if focused is none {
     1
   } else {
-    most_visible(chips, space).clamp(1, chips.size - 1)
+    most_visible(chips, space).clamp(1, most_allowed)
   }
 
   counter_widths = List.filled_by(most_shown, at => measure_counter(chips.size - 1 - at))
@@ -296,8 +305,9 @@ pub fn layout(
     first_shows_alone(other, chips, order, lone_width, space, field_width)
   }
 
-  found = hide_fewest(chips, order, view.focus, counter_widths, measure_counter, field_width, space)
-    else fail :for_counter
+  found = hide_fewest(
+    chips, order, most_allowed, view.focus, counter_widths, measure_counter, field_width, space,
+  ) else fail :for_counter
   prove if view.focus is some(best) { found.shows(best.index) }
   prove every other: Layout {
     if focus is some(index)
@@ -314,11 +324,13 @@ pub fn layout(
   found
 }
 
-// Lays out as many chips as fit beside their counter, given that they don't all fit without one.
-// `counter_widths` has those that were already measured, from one visible chip up.
+// Lays out as many chips as fit beside their counter, up to `most_allowed`, given that they don't
+// all fit without one. `counter_widths` has those that were already measured, from one visible chip
+// up.
 fn hide_fewest(
   chips: [Chip],
   order: KeepingOrder,
+  most_allowed: Size,
   focus: Focus?,
   counter_widths: [Width],
   measure_counter: fn(Size) -> Width,
@@ -365,7 +377,7 @@ fn hide_fewest(
   // Instead each miss rules out what it can: `too_many` chips or more don't fit beside a counter
   // that's at least `missed_width` wide.
   no_counter = Tail { counter_width: none, field_width }
-  var too_many = first_misfit(chips, order, chips.size, no_counter, focus, space)
+  var too_many = first_misfit(chips, order, most_allowed + 1, no_counter, focus, space)
   var missed_width = 0
   for shown in reverse 0..too_many {
     invariant too_many > 0 or not tail_fits(missed_width, field_width, space)
@@ -428,8 +440,8 @@ fn Chip.rank(self, room: Int, space: Space) -> (Bool, Bool, Bool) {
   (not @is_required, shortest > space.width, shortest > room)
 }
 
-// Given that the first `shown` chips of the keeping order don't fit before the tail, returns the
-// fewest that still don't.
+// Returns the fewest chips of the keeping order that don't fit before the tail, or `shown` if every
+// smaller number does.
 fn first_misfit(
   chips: [Chip],
   order: KeepingOrder,

@@ -398,3 +398,93 @@ test "skipping lands on the first start that gives the focus a width" (seed: u64
     }
   }
 }
+
+fn limited(
+  chips: [Chip],
+  limit: Limit,
+  max_rows: RowCount = 1,
+  start: Size = 0,
+  focus: Size? = none,
+) -> Layout {
+  layout(chips, Space { width: 21, max_rows, gap: 1 }, plus, 3, start, focus, limit)
+}
+
+test "a limit shows fewer chips, and they get the room that's freed" {
+  expect limited(names(6), 2).summary() == (["aaaaaaa bbbbbb ## ___"], 4, 0)
+  expect limited(names(6), 1).summary() == (["aaaaaaaa ## _________"], 5, 0)
+}
+
+test "a limit that isn't passed changes nothing" {
+  found = limited(names(6), each(3, 4, 99, Int.max_value()))
+  expect found.summary() == (["aaaa bbbb cccc ## ___"], 3, 0) and found == scrolled(names(6), 0)
+  expect limited(names(3), 3).summary() == (["aaaaa bbbbb ccccc ___"], 0, 0)
+  expect limited([], 1) == scrolled([], 0)
+}
+
+test "a limit brings no counter where all the chips fit without one" {
+  limit: Limit = each(1, 2)
+  expect limited(names(3), limit).summary() == (["aaaaa bbbbb ccccc ___"], 0, 0)
+  expect limited(names(3), limit, focus: 2) == scrolled(names(3), 0, 2)
+  expect limited(names(4), limit).visible.size == limit
+}
+
+test "with a limit, the view still begins at the start" {
+  expect limited(names(6), 2, start: 2).summary() == (["ccccccc dddddd ## ___"], 4, 2)
+  expect limited(names(6), 2, start: 6).summary() == (["eeeeeee ffffff ## ___"], 4, 6)
+}
+
+test "required chips count towards the limit, and are hidden for it last" {
+  var chips = names(6)
+  chips[4].is_required = true
+  expect limited(chips, 2).summary() == (["aaaaaaa eeeeee ## ___"], 4, 0)
+
+  for index in [3, 5] { chips[index].is_required = true }
+  expect limited(chips, 2).summary() == (["ddddddd eeeeee ## ___"], 4, 0)
+}
+
+test "the chips within the limit wrap as usual, and may take fewer rows" {
+  expect limited(names(9), 3, max_rows: 2).summary()
+    == (["aaaaaaaa bbbbbbbb", "cccccccc ## _________"], 6, 0)
+  expect limited(names(9), 2, max_rows: 2).summary()
+    == (["aaaaaaaa bbbbbbbb", "## __________________"], 7, 0)
+  expect limited(names(9), 1, max_rows: 2).summary() == (["aaaaaaaa ## _________"], 8, 0)
+}
+
+test "the start moves when the limit would hide the focused chip" {
+  expect limited(names(6), 1, focus: 1).summary() == (["bbbbbbbb ## _________"], 5, 1)
+  expect scrolled(names(6), 0, 1).start == 0
+  expect limited(names(9), 3, max_rows: 2, focus: 7).summary()
+    == (["ffffffff gggggggg", "hhhhhhhh ## _________"], 6, 5)
+}
+
+test "the focus is ignored if required chips use up the limit" {
+  expect limited(required_names(1), 1, focus: 5).summary() == (["aaaaaaaa ## _________"], 5, 0)
+}
+
+test "the limit can make the counter wider" {
+  expect limited(names(12), 2).summary() == (["aaaaaa bbbbbb ### ___"], 10, 0)
+}
+
+test "the call fails if the counter only fits with more chips than the limit" {
+  space = Space { width: 6, max_rows: 3, gap: 1 }
+  expect layout(names(11), space, plus, 3, limit: 2).summary()
+    == (["aaaaaa", "bbbbbb", "## ___"], 9, 0)
+  expect layout(names(11), space, plus, 3, limit: 1) fails :for_counter
+}
+
+test "fewer chips than the limit show if only their counter fits" {
+  words = ["", "one", "two", "three", "four", "five"]
+  space = Space { width: 4, max_rows: 4 }
+  expect layout(names(5), space, n => words[n].size, limit: 2).summary() == (["aaaa", "####"], 4, 0)
+}
+
+test "the counter isn't measured for numbers that the limit rules out" {
+  var measured = List<Int>()
+  focus: Size? = each(none, some(999))
+  _ = layout(names(1000), Space { width: 21, gap: 1 }, count => {
+    measured.push(count)
+    plus(count)
+  }, focus: focus, limit: 2)
+
+  expect measured == [999, 998]
+}

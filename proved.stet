@@ -1,5 +1,5 @@
 // This file is only here for its proofs, and the package's users can't import it.
-import ./chips { Chip, Layout, Space, Width }
+import ./chips { Chip, Layout, Limit, Space, Width }
 
 // The claims of a function that takes a closure are proved for the closures that it's given. Any
 // way of measuring the counter can be written out as a list, so this one stands for them all.
@@ -10,10 +10,11 @@ pub fn layout_with_any_counter(
   field_width: Width?,
   start: Size,
   focus: Size?,
+  limit: Limit?,
 ) -> Layout {
   require counter_widths.size == all.size + 1
 
-  chips.layout(all, space, count => counter_widths[count], field_width, start, focus)
+  chips.layout(all, space, count => counter_widths[count], field_width, start, focus, limit)
 }
 
 // Passing back the start that a layout used gives the same layout.
@@ -24,14 +25,18 @@ pub fn nothing_moves(
   field_width: Width?,
   start: Size,
   focus: Size?,
+  limit: Limit?,
 ) -> Bool {
   require counter_widths.size == all.size + 1
 
   claim succeeds and result
 
-  first = layout_with_any_counter(all, space, counter_widths, field_width, start, focus) catch _ {
+  first = layout_with_any_counter(
+    all, space, counter_widths, field_width, start, focus, limit,
+  ) catch _ {
     return true
   }
 
-  first == layout_with_any_counter(all, space, counter_widths, field_width, first.start, focus)
+  first
+    == layout_with_any_counter(all, space, counter_widths, field_width, first.start, focus, limit)
 }
