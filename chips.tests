@@ -368,6 +368,7 @@ test "with a focus, the counter is measured once each for the numbers that could
 
 // A start that was proposed wrongly would only cost time, so the model can't see that.
 test "skipping lands on the first start that gives the focus a width" (seed: u64) {
+  has_limit = each(false, true)
   var rng = random.new(seed)
   for _ in 0..10 {
     space = Space { width: 8 + rng.below(12), max_rows: 1 + rng.below(3), gap: rng.below(2) }
@@ -378,7 +379,9 @@ test "skipping lands on the first start that gives the focus a width" (seed: u64
       is_required: rng.below(required_odds) == 0,
     })
 
-    counter_widths = List.filled_by(chips.size - 1, _ => Size(rng.below(space.width * 2)))
+    // A limit only shortens the list of counters.
+    most_shown = if has_limit { 1 + rng.below(chips.size - 1) } else { chips.size - 1 }
+    counter_widths = List.filled_by(most_shown, _ => Size(rng.below(space.width * 2)))
     room = space.width - rng.below(5)
     field_width: Width? = if rng.below(2) == 0 { Size(rng.below(4)) } else { none }
     focus = Focus { index: rng.below(chips.size), width: rng.below(space.width) }

@@ -1,6 +1,6 @@
 // Compares the package with a slow model, which hides one chip at a time, tries every way to break
 // the rest into rows, and widens one unit at a time. It sees only what a user does.
-import chips { Chip, Layout, Slot, Space }
+import chips { Chip, Layout, Limit, Slot, Space }
 import random
 
 // counter_widths has the counter's width for each number from 0 up.
@@ -11,6 +11,7 @@ data Case {
   field_width: Size?,
   start: Size = 0,
   focus: Size? = none,
+  limit: Limit? = none,
 }
 
 // focus_width is none if there's no focus, or it's ignored.
@@ -80,10 +81,18 @@ fn Case.next_to_hide(self, hidden: [Size]) -> Size? {
   none
 }
 
+// Whether more chips than the limit would show beside a counter.
+fn Case.is_over_limit(self, hidden: [Size]) -> Bool {
+  @limit is some(limit) and not hidden.is_empty() and @all.size - hidden.size > limit
+}
+
 // Returns none if there's no layout.
 fn Case.expected_hidden(self) -> List<Size>? {
   var hidden = List<Size>()
-  while not @has_room(hidden, 0) { hidden.push(try @next_to_hide(hidden)) }
+  while @is_over_limit(hidden) or not @has_room(hidden, 0) {
+    hidden.push(try @next_to_hide(hidden))
+  }
+
   hidden.sorted()
 }
 
@@ -167,10 +176,11 @@ fn Case.check_measuring(self) {
   _ = chips.layout(@all, @space, count => {
     measured.push(count)
     @counter_widths[count]
-  }, @field_width, @start, @focus) catch _ {}
+  }, @field_width, @start, @focus, @limit) catch _ {}
 
   expect Set.of(measured).size == measured.size
   expect measured.all(count => 1 <= count <= @all.size)
+  if @limit is some(limit) { expect measured.all(count => @all.size - count <= limit) }
   if @has_room([], 0) { expect measured == [] }
 }
 
@@ -184,12 +194,13 @@ fn Case.could_show_one(self) -> Bool {
 }
 
 fn Case.layout(self) -> Layout {
-  chips.layout(@all, @space, count => @counter_widths[count], @field_width, @start, @focus)
+  chips.layout(@all, @space, count => @counter_widths[count], @field_width, @start, @focus, @limit)
 }
 
 // These rules are checked from the answers alone, without the model.
 fn Case.check_promises(self, found: Layout) {
   expect Case { ..self, start: found.start }.layout() == found
+  if @limit is some(limit) { @check_limit(found, limit) }
   if found.hidden.any(index => @all[index].is_required) {
     expect found.visible.all(placed => @all[placed.index].is_required)
   }
@@ -197,6 +208,16 @@ fn Case.check_promises(self, found: Layout) {
   if @focus is some(focus) and found.hidden.has(focus) {
     at_focus = Case { ..self, start: focus, focus: none }.layout() catch _ { return }
     expect at_focus.hidden.has(focus)
+  }
+}
+
+fn Case.check_limit(self, found: Layout, limit: Limit) {
+  if found.counter is not none { expect found.visible.size <= limit }
+
+  // A limit that isn't passed changes nothing, except that it can lower a focus's best width.
+  unlimited = Case { ..self, limit: none }.layout()
+  if unlimited.counter is none or (@focus is none and unlimited.visible.size <= limit) {
+    expect found == unlimited
   }
 }
 
@@ -348,24 +369,39 @@ test "random layouts agree with the model with any start and focus" (seed: u64) 
 }
 
 // Here most chips can show, and a narrower counter often makes up for one more of them.
+fn narrow_case(edit rng: random.Rng) -> Case {
+  required_odds = 1 + rng.below(5)
+  all = List.filled_by(3 + rng.below(10), _ => Chip {
+    full_width: rng.below(14),
+    shortest_width: rng.below(5),
+    is_required: rng.below(required_odds) == 0,
+  })
+
+  Case {
+    all,
+    space: Space { width: 6 + rng.below(6), max_rows: 1 + rng.below(2), gap: rng.below(2) },
+    counter_widths: List.filled_by(all.size + 1, _ => Size(rng.below(9))),
+    field_width: if rng.below(2) == 0 { Size(rng.below(3)) } else { none },
+    start: rng.below(all.size + 3),
+    focus: rng.below(all.size),
+  }
+}
+
 test "the focus is followed as in the model through lists of narrow chips" (seed: u64) {
   var rng = random.new(seed)
-  for _ in 0..10 {
-    required_odds = 1 + rng.below(5)
-    all = List.filled_by(3 + rng.below(10), _ => Chip {
-      full_width: rng.below(14),
-      shortest_width: rng.below(5),
-      is_required: rng.below(required_odds) == 0,
-    })
+  for _ in 0..10 { narrow_case(edit rng).check() }
+}
 
-    Case {
-      all,
-      space: Space { width: 6 + rng.below(6), max_rows: 1 + rng.below(2), gap: rng.below(2) },
-      counter_widths: List.filled_by(all.size + 1, _ => Size(rng.below(9))),
-      field_width: if rng.below(2) == 0 { Size(rng.below(3)) } else { none },
-      start: rng.below(all.size + 3),
-      focus: rng.below(all.size),
-    }.check()
+test "random layouts agree with the model under a limit, with and without a focus" (seed: u64) {
+  var rng = random.new(seed)
+  for _ in 0..10 {
+    var case = if rng.below(2) == 0 { random_case(edit rng) } else { narrow_case(edit rng) }
+
+    // A low limit is the likeliest to hide chips that had room.
+    case.limit = 1 + rng.below(if rng.below(2) == 0 { 3 } else { case.all.size + 1 })
+    case.start = rng.below(case.all.size + 3)
+    Case { ..case, focus: none }.check()
+    Case { ..case, focus: rng.below(case.all.size + 1) }.check()
   }
 }
 
