@@ -1,6 +1,6 @@
 // Lays out far more chips than a screen holds. A search that tried every number of hidden chips
 // afresh would take hours here.
-import chips { Chip, Space }
+import chips { Chip, Limit, Space }
 
 const chip_count = 200_000
 
@@ -28,14 +28,17 @@ fn check_jump(
   start: Size,
   focus: Size,
   new_start: Size,
+  limit: Limit? = none,
 ) {
   started = Clock.monotonic()
-  found = chips.layout(all, space, measure, field_width: 60, start: start, focus: focus)
+  found =
+    chips.layout(all, space, measure, field_width: 60, start: start, focus: focus, limit: limit)
   elapsed = Clock.monotonic() - started
   Console.print("{name}: start {found.start}, {found.visible.size} visible, {elapsed}")
 
   if found.start != new_start { panic("expected the start to become {new_start}") }
   if found.hidden.has(focus) { panic("the focus is hidden") }
+  if limit is some(most) and found.visible.size != most { panic("expected {most} visible chips") }
 }
 
 fn rigid(width: Size, is_required: Bool = false) -> Chip {
@@ -51,6 +54,8 @@ fn check_jumps() {
   names = List.filled(chip_count, Chip { full_width: 116, shortest_width: 56 })
   check_jump("to the end", names, space, proportional, 0, last, chip_count - 26)
   check_jump("and back", names, space, proportional, Size.largest(), 0, 0)
+  check_jump("five to the end", names, space, proportional, 0, last, chip_count - 5, limit: 5)
+  check_jump("five back", names, space, proportional, Size.largest(), 0, 0, limit: 5)
   check_jump(
     "in many rows",
     names,
@@ -99,6 +104,20 @@ fn check_jumps() {
     0,
     last,
     last - 599,
+  )
+
+  // The same under a limit, which leaves two places for optional chips.
+  for edit chip in packed[2..last] { chip = rigid(172) }
+  packed[last - 1] = rigid(170)
+  check_jump(
+    "five from every start",
+    packed,
+    space,
+    count => if count == chip_count - 5 { 69 } else { 72 },
+    0,
+    last,
+    last - 2,
+    limit: 5,
   )
 }
 
