@@ -77,6 +77,7 @@ pub fn layout(
     result.accounts_for(chips) and result.hides_required_last(chips)
   }
 
+  claim if succeeds { result.keeps_to(limit) }
   claim if succeeds { result.hides_in_order(chips, room, space) }
   claim if succeeds {
     result.fits(chips, space, field_width) and result.is_packed(space)
@@ -95,9 +96,11 @@ pub fn layout(
     }
   }
 
-  // Nobody who hid chips in the same order could have succeeded where this fails.
+  // Nobody who hid chips in the same order, and kept to the limit, could have succeeded where this
+  // fails.
   claim every other: Layout {
     if other.is_valid(chips, room, space, field_width)
+        and other.keeps_to(limit)
         and other.start == start
         and (if other.counter is some(counter) {
           counter.slot.width >= measure_counter(counter.count)
@@ -110,6 +113,7 @@ pub fn layout(
   claim every other: Layout {
     if succeeds
         and other.is_valid(chips, room, space, field_width)
+        and other.keeps_to(limit)
         and other.start == result.start
         and other.matches_focus(result, focus)
         and (if other.counter is some(counter) {
@@ -170,6 +174,7 @@ pub fn layout(
   claim every other: Layout {
     if focus is some(index)
         and other.is_valid(chips, room, space, field_width)
+        and other.keeps_to(limit)
         and other.start == index
         and other.shows(index)
         and (if other.counter is some(counter) {
@@ -191,6 +196,7 @@ pub fn layout(
     if succeeds
         and result.counter is not none
         and other.is_valid(chips, room, space, field_width)
+        and other.keeps_to(limit)
         and focus == other.start
         and other.keeps_required(chips)
         and (if other.counter is some(counter) {
@@ -205,6 +211,7 @@ pub fn layout(
   claim every other: Layout {
     if succeeds
         and other.is_valid(chips, room, space, field_width)
+        and other.keeps_to(limit)
         and other.start == start
         and other.keeps_required(chips)
         and other.matches_focus(result, focus)
@@ -219,6 +226,7 @@ pub fn layout(
   claim every other: Layout {
     if succeeds
         and other.is_valid(chips, room, space, field_width)
+        and other.keeps_to(limit)
         and other.start == result.start
         and other.keeps_required(chips)
         and (if other.counter is some(counter) {
@@ -257,9 +265,6 @@ pub fn layout(
     return found
   }
 
-  // From here on there's a counter, so at least one chip is hidden, and the limit applies.
-  most_allowed = min(chips.size - 1, limit else chips.size)
-
   // The counter is measured in advance for one visible chip, or for every number that could show if
   // there's a focus to follow.
   most_shown = if chips.size <= 1 {
@@ -267,7 +272,7 @@ pub fn layout(
   } else if focused is none {
     1
   } else {
-    most_visible(chips, space).clamp(1, most_allowed)
+    most_visible(chips, space).clamp(1, most_allowed(chips, limit))
   }
 
   counter_widths = List.filled_by(most_shown, at => measure_counter(chips.size - 1 - at))
@@ -306,13 +311,14 @@ pub fn layout(
   }
 
   found = hide_fewest(
-    chips, order, most_allowed, view.focus, counter_widths, measure_counter, field_width, space,
+    chips, order, limit, view.focus, counter_widths, measure_counter, field_width, space,
   ) else fail :for_counter
   prove if view.focus is some(best) { found.shows(best.index) }
   prove every other: Layout {
     if focus is some(index)
         and index < chips.size
         and other.is_valid(chips, room, space, field_width)
+        and other.keeps_to(limit)
         and other.visible.size > 0
         and (if other.counter is some(counter) {
           counter.slot.width >= measure_counter(counter.count)
@@ -324,13 +330,12 @@ pub fn layout(
   found
 }
 
-// Lays out as many chips as fit beside their counter, up to `most_allowed`, given that they don't
-// all fit without one. `counter_widths` has those that were already measured, from one visible chip
-// up.
+// Lays out as many chips as fit beside their counter, up to the limit, given that they don't all
+// fit without one. `counter_widths` has those that were already measured, from one visible chip up.
 fn hide_fewest(
   chips: [Chip],
   order: KeepingOrder,
-  most_allowed: Size,
+  limit: Limit?,
   focus: Focus?,
   counter_widths: [Width],
   measure_counter: fn(Size) -> Width,
@@ -348,6 +353,7 @@ fn hide_fewest(
   claim if result is some(found) {
     found.counter is some(counter)
       and counter.slot.width == measure_counter(counter.count)
+      and found.keeps_to(limit)
       and found.is_arranged(
         chips,
         order,
@@ -362,6 +368,7 @@ fn hide_fewest(
   claim every other: Layout {
     if other.is_valid(chips, order.room, space, field_width)
         and other.start == order.start
+        and other.keeps_to(limit)
         and other.gives(focus)
         and other.counter is some(counter)
         and counter.slot.width >= measure_counter(counter.count) {
@@ -377,7 +384,8 @@ fn hide_fewest(
   // Instead each miss rules out what it can: `too_many` chips or more don't fit beside a counter
   // that's at least `missed_width` wide.
   no_counter = Tail { counter_width: none, field_width }
-  var too_many = first_misfit(chips, order, most_allowed + 1, no_counter, focus, space)
+  var too_many =
+    first_misfit(chips, order, most_allowed(chips, limit) + 1, no_counter, focus, space)
   var missed_width = 0
   for shown in reverse 0..too_many {
     invariant too_many > 0 or not tail_fits(missed_width, field_width, space)
@@ -385,6 +393,7 @@ fn hide_fewest(
     invariant every other: Layout {
       if other.is_valid(chips, order.room, space, field_width)
           and other.start == order.start
+          and other.keeps_to(limit)
           and other.gives(focus)
           and other.counter is some(counter) {
         (other.visible.size < too_many or counter.slot.width < missed_width)
@@ -416,6 +425,9 @@ fn hide_fewest(
 
   none
 }
+
+// The most chips that may show beside a counter, which has to count at least one.
+fn most_allowed(chips: [Chip], limit: Limit?) -> Int { min(chips.size - 1, limit else chips.size) }
 
 fn keeping_order(chips: [Chip], room: Int, start: Size, space: Space) -> KeepingOrder {
   claim result.room == room and result.start == start and is_keeping_order(result, chips, space)
@@ -786,6 +798,11 @@ pub spec fn Layout.hides_required_last(self, chips: [Chip]) -> Bool {
 
 pub spec fn Layout.keeps_required(self, chips: [Chip]) -> Bool {
   every index in @hidden { index < chips.size and not chips[index].is_required }
+}
+
+// No more chips than the limit show beside the counter.
+pub spec fn Layout.keeps_to(self, limit: Limit?) -> Bool {
+  if limit is some(most) and @counter is not none { @visible.size <= most }
 }
 
 pub spec fn Layout.shows(self, index: Size) -> Bool {
