@@ -103,8 +103,42 @@ start 4: 4 (180), 5 (66), 6 (66)
 start 3: 3 (180), 4 (66), 5 (66)
 ```
 
-The focus doesn't make an optional chip required. So if required chips fill the rows, it can be on a
-chip that's hidden, which you can tell from `hidden`.
+The focus doesn't make an optional chip required. So if required chips fill the rows, or use up
+your limit, it can be on a chip that's hidden, which you can tell from `hidden`.
+
+## Fewer chips, and wider
+A crowded field squeezes in as many chips as it can. To show fewer, give a `limit`, which is a whole
+number from 1 up. No more chips than that show beside the counter, and they get the room that's
+freed.
+
+```stet
+import ui/chips { Chip, Limit, Space }
+
+fn measure_counter(count: Size) -> Size { 16 + 8 * "+{count}".size }
+
+fn draw(tags: [Chip], limit: Limit?) {
+  space = Space { width: 520, max_rows: 2, gap: 4 }
+  layout = chips.layout(tags, space, measure_counter, field_width: 40, limit: limit)
+  Console.print("{layout.visible.map(chip => chip.slot.width)} +{layout.hidden.size}")
+}
+
+fn main() {
+  tags = List.filled(20, Chip { full_width: 180, shortest_width: 80 })
+  draw(tags, none)
+  draw(tags, 5)
+}
+```
+```text
+[84, 84, 83, 83, 83, 83, 85, 85, 85, 85, 84] +9
+[171, 171, 170, 180, 180] +15
+```
+
+- **If all your chips fit without a counter, they all show, whatever the limit,** even if that takes
+  trimming. So eleven of these chips would all show, and twelve would show as five and "+7".
+- Required chips and the focused one count towards the limit like any others. The start moves if the
+  limit would hide the focused chip.
+- If that many don't fit with their counter, fewer show. If the counter can't fit with that many or
+  any fewer, the call fails.
 
 ## How it decides
 1. **Wrap.** Chips keep their full width while there are rows to spare. One that's wider than a row
@@ -112,12 +146,12 @@ chip that's hidden, which you can tell from `hidden`.
 2. **Trim.** The longest chips are trimmed first, and none below its `shortest_width`. That holds
    across rows: a long chip stays whole only if trimming it wouldn't help a shorter one. A chip
    whose shortest width is over its full one keeps its full one.
-3. **Hide.** Optional chips are hidden, and then required ones, until the rest fit with the counter
-   for that number. A chip that no row can hold goes first among its kind. If there's only one row,
-   next go the chips that wouldn't fit in it even alone, beside the field and the counter for all
-   the others. In each of these groups, the chips before the start go from the first on, and then
-   the others from the end. The chips that stay get back any room that's left. A larger number may
-   have a narrower counter, as "ten" is narrower than "three".
+3. **Hide.** Optional chips are hidden, and then required ones, until the rest are within your limit
+   and fit with the counter for that number. A chip that no row can hold goes first among its kind.
+   If there's only one row, next go the chips that wouldn't fit in it even alone, beside the field
+   and the counter for all the others. In each of these groups, the chips before the start go from
+   the first on, and then the others from the end. The chips that stay get back any room that's
+   left. A larger number may have a narrower counter, as "ten" is narrower than "three".
 4. **Widen the focus.** The focused chip is trimmed last: it takes what it could with the others at
    their shortest. More chips are hidden, in the same order, until it has its best width, which is
    the most that such hiding can give it with the start at it. But that never brings a counter where
@@ -127,8 +161,11 @@ chip that's hidden, which you can tell from `hidden`.
 5. **Move the start.** If the focused chip can't show at its best width from your start, the start
    moves towards it, to the first position from which it can.
 
+Steps 4 and 5 choose among the layouts that keep to your limit.
+
 The call fails with `TooNarrow.for_field` if the field is wider than a row, and with
-`TooNarrow.for_counter` if the counter can't fit however many chips are hidden in that order.
+`TooNarrow.for_counter` if the counter can't fit however many chips are hidden in that order, with
+no more than your limit left.
 
 The counter is measured at most once for each number, and not at all if every chip fits. Laying out
 200,000 chips takes 30 to 230 ms (test/large.stet). Trimming makes a pass over the visible chips for
@@ -138,12 +175,14 @@ each width that they end up at, so it slows down if thousands of rows are trimme
 With 200,000 chips in three rows, a jump of the focus from one end to the other takes 20 to 40 ms,
 or about 230 ms if each start on the way has to be tried. It took up to 750 ms in rows that held
 more than 10,000 chips. With a focus, the counter is measured for every number that it could show if
-each chip were as narrow as the narrowest.
+each chip were as narrow as the narrowest, apart from those that your limit rules out. With a limit
+of 5, the jump takes 10 to 70 ms, or about 140 ms if each start has to be tried.
 
 ## What's proved
 These are the claims on `layout` in chips.stet and proved.stet. They hold for all chips and spaces,
-with any start and focus, and for any counter whose width depends only on its number. They assume
-that std does what it says.
+with any start, focus and limit, and for any counter whose width depends only on its number. They
+assume that std does what it says. Where they speak of another layout, or of what could show, they
+leave out those with more chips beside the counter than your limit.
 
 **Positions**
 - Each chip is either visible or hidden, and both lists keep your order.
@@ -155,7 +194,8 @@ that std does what it says.
 
 **Hiding**
 - If there's any way to show every chip in order, with the field and with trimming, then the call
-  succeeds and there's no counter.
+  succeeds and there's no counter, whatever the limit.
+- If there's a counter, no more chips show than your limit.
 - Chips are hidden in the order given above, for the start that's returned. So if a required chip is
   hidden, so is every optional one.
 - No layout that hides chips in that order hides fewer, however it wraps and trims them, unless it
@@ -201,11 +241,13 @@ These are checked on random cases of up to twelve chips, with a slow model that 
   stays if it can.
 - No chip is hidden to give the focused one more than its best width.
 - A focus whose chip would be hidden even with the start at it changes nothing.
+- A limit changes nothing if all the chips fit, or if there's no focus and no more than that many
+  would show anyway.
 - Each row takes as many chips as fit at their final widths.
 - Where chips in different rows tie, the earlier one gets the room.
 - While there are rows to spare, only a chip that's wider than a row is trimmed.
 - The counter is measured once at most for each number, only for numbers from 1 to the number of
-  chips, and not at all if every chip fits.
+  chips, never for one that the limit rules out, and not at all if every chip fits.
 
 test/large.stet lays out 200,000 chips, and checks how many show, or where a jump of the focus
 leaves the start. The times above were measured by hand.
