@@ -196,6 +196,7 @@ proof fn first_shows_alone(
     index == first or alone.hidden[if index < first { index } else { index - 1 }] == index
   }
 
+  // So every chip but the first is hidden, and counted.
   prove alone.accounts_for(chips)
   prove every index in alone.hidden { order.indexes.has(index) }
 

@@ -189,6 +189,7 @@ proof fn takes_from_neighbor(i: Size, j: Size, slots: [Slot], items: [Item], spa
     ),
   })
 
+  // One unit passes from j to i, and the slots between them shift to match.
   prove every at, slot in other {
     slot.row == slots[at].row
       and slot.x == slots[at].x + (if i < at { 1 } else { 0 }) - (if j < at { 1 } else { 0 })
@@ -217,6 +218,7 @@ proof fn takes_spare_room(i: Size, slots: [Slot], items: [Item], space: Space) {
     width: min(slots[at].width + (if at == i { 1 } else { 0 }), space.width),
   })
 
+  // Slot i gains one unit, and the rest of its row shifts to match.
   prove every at, slot in other {
     slot.row == slots[at].row
       and slot.x == slots[at].x + (if i < at and slots[at].row == slots[i].row { 1 } else { 0 })
