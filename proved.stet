@@ -37,6 +37,10 @@ pub fn nothing_moves(
     return true
   }
 
-  first
-    == layout_with_any_counter(all, space, counter_widths, field_width, first.start, focus, limit)
+  again =
+    layout_with_any_counter(all, space, counter_widths, field_width, first.start, focus, limit)
+
+  // The start stays, so both calls hide and trim from the same one.
+  prove again.start == first.start
+  first == again
 }
