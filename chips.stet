@@ -35,7 +35,8 @@ pub data Layout {
 }
 
 // There's no layout: the field is wider than a row, or the counter can't fit (beside the field, if
-// there is one) however many chips are hidden, in the order that `outlasts` gives.
+// there is one) however many chips are hidden, in the order that `outlasts` gives, with no more
+// than the limit left.
 pub type TooNarrow = for_field | for_counter
 
 // What follows the chips. It wraps as one item, which keeps the counter in the last row.
