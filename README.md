@@ -181,8 +181,10 @@ of 5, the jump takes 10 to 70 ms, or about 140 ms if each start has to be tried.
 ## What's proved
 These are the claims on `layout` in chips.stet and proved.stet. They hold for all chips and spaces,
 with any start, focus and limit, and for any counter whose width depends only on its number. They
-assume that std does what it says. Where they speak of another layout, or of what could show, they
-leave out those with more chips beside the counter than your limit.
+assume that std does what it says.
+
+Several rules compare the answer with other possible layouts, or say what "could" show. A layout
+with more chips beside the counter than your limit doesn't count as possible.
 
 **Positions**
 - Each chip is either visible or hidden, and both lists keep your order.
@@ -198,25 +200,26 @@ leave out those with more chips beside the counter than your limit.
 - If there's a counter, no more chips show than your limit.
 - Chips are hidden in the order given above, for the start that's returned. So if a required chip is
   hidden, so is every optional one.
-- No layout that hides chips in that order hides fewer, however it wraps and trims them, unless it
-  hides the focused chip or makes it narrower. One that chose other chips to hide might, even among
-  the required ones.
-- No required chip is hidden if a layout in that order could show them all.
+- No more chips are hidden than that order needs, however the rest are wrapped and trimmed, except
+  to give the focused chip its width.
+- No required chip is hidden if they could all show in that order.
 - If some chip could show alone, then the call succeeds and shows at least one chip. Where there are
   required chips, only those count.
 
-**Trimming**
+Hiding in another order, or from another start, might show more chips, even required ones. So when
+the focus moves the start, a required chip that was showing can be hidden.
 
-The focused chip is an exception to the second, third and fourth of these. It may be wider than a
-trimmed chip, and the layouts that are compared leave it at least as wide.
+**Trimming**
 - No chip is wider than its full width, or trimmed below its shortest.
+- A row that has a trimmed chip has no room to spare, and a field there gets just what it asked for.
+
+The focused chip takes its width first. These rules say how the others share what's left.
 - However the rows were broken, no chip could be made wider without trimming another to that chip's
   present width or less.
 - If the visible chips could be laid out with none trimmed below some width, then none is. So if
   they could all be whole, they are.
 - A chip that's wider than a trimmed one in its row is at its shortest, or else comes first and has
   just one unit more. That's where the units go that can't be shared evenly.
-- A row that has a trimmed chip has no room to spare, and a field there gets just what it asked for.
 
 **The focus and the start**
 - If the focused chip could show with the start at it, then the call succeeds and shows it. No
@@ -225,12 +228,12 @@ trimmed chip, and the layouts that are compared leave it at least as wide.
   hides no required chip.
 - The start comes back as you gave it, or else has moved towards a focused chip that shows, and not
   past it. It stays if that chip could show as wide from there with no required chip hidden.
-- If you pass back the start that you were given, and change nothing else, you get the same layout.
+- If you pass back a layout's `start`, and change nothing else, you get the same layout.
 
 **Failing**
 - The call fails with `for_field` exactly when the field is wider than a row.
 - It fails with `for_counter` only if no number of chips, hidden in the order for your start, gives
-  a layout.
+  a layout within your limit. So a call that succeeds with no limit can fail with one.
 - The call ends and doesn't panic, provided that the same is true of your function.
 
 ## What's only tested
