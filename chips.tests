@@ -491,3 +491,49 @@ test "the counter isn't measured for numbers that the limit rules out" {
 
   expect measured == [999, 998]
 }
+
+fn Chip.as_required(self) -> Chip { Chip { ..self, is_required: true } }
+
+// Lays out twelve chips in two rows, which begin with these. The second row has room for a chip of
+// 8 beside "+9" but not beside "+10", so three chips can show where two can't.
+fn crowded(first: [Chip], start: Size = 0, focus: Size? = none, limit: Limit? = none) -> Layout {
+  chips = first + List.filled(12 - first.size, rigid(8))
+  layout(chips, Space { width: 15, max_rows: 2, gap: 1 }, plus, 3, start, focus, limit)
+}
+
+test "the focus hides no required chip that shows without it" {
+  chips = [rigid(6), required(8), chip(12, 8).as_required()]
+  limit: Limit? = each(none, some(3))
+  found = crowded(chips, focus: 2, limit: limit)
+  expect found.summary() == (["aaaaaa bbbbbbbb", "cccccccc ## ___"], 9, 0)
+  expect found == crowded(chips, limit: limit)
+}
+
+test "the focused chip takes what width it can with every required chip showing" {
+  chips = [chip(6, 3), chip(12, 8).as_required(), required(8)]
+  expect crowded(chips, focus: 1).summary() == (["aaa bbbbbbbbbbb", "cccccccc ## ___"], 9, 0)
+}
+
+test "an optional chip gives way to the focused one, even short of its best width" {
+  chips = [rigid(3), rigid(2), chip(14, 8).as_required(), required(8)]
+  expect crowded(chips).summary() == (["aaa bb cccccccc", "dddddddd ## ___"], 8, 0)
+  expect crowded(chips, focus: 2).summary() == (["aaa ccccccccccc", "dddddddd ## ___"], 9, 0)
+}
+
+test "the start passes over a position that would hide a required chip" {
+  chips = [rigid(6), rigid(8), rigid(3), chip(11, 8).as_required(), required(8)]
+  expect crowded(chips, focus: 3).summary() == (["ccc ddddddddddd", "eeeeeeee ## ___"], 9, 2)
+}
+
+test "the start stays past the end if going back to the focus would hide a required chip" {
+  chips = [chip(12, 8).as_required()] + List.filled(9, rigid(8)) + [rigid(6), required(8)]
+  start: Size = each(12, Size.largest())
+  expect crowded(chips, start, 0).summary() == (["aaaaaaaa kkkkkk", "llllllll ## ___"], 9, start)
+}
+
+test "the focus gets its best width where the given start hides a required chip anyway" {
+  chips = [rigid(6), required(8), chip(12, 8).as_required()]
+  expected: (List<Text>, Int, Int) = (["cccccccccccc", "### ___________"], 11, 2)
+  expect crowded(chips, each(1, 2), 2).summary() == expected
+  expect crowded(chips, focus: 2, limit: 2).summary() == expected
+}
