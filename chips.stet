@@ -223,12 +223,13 @@ pub fn layout(
     }
   }
 
-  // No required chip is hidden if anyone could have shown them all from the same start.
+  // No required chip is hidden if anyone could have shown them all, from the start that was given
+  // or from the one that's used.
   claim every other: Layout {
     if succeeds
         and other.is_valid(chips, room, space, field_width)
         and other.keeps_to(limit)
-        and other.start == result.start
+        and (other.start == start or other.start == result.start)
         and other.keeps_required(chips)
         and (if other.counter is some(counter) {
           counter.slot.width >= measure_counter(counter.count)

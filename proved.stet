@@ -44,3 +44,23 @@ pub fn nothing_moves(
   prove again.start == first.start
   first == again
 }
+
+// If every required chip shows with no focus, then they all show with any focus.
+pub proof fn focus_keeps_required(
+  all: [Chip],
+  space: Space,
+  counter_widths: [Width],
+  field_width: Width?,
+  start: Size,
+  focus: Size,
+  limit: Limit?,
+) {
+  require counter_widths.size == all.size + 1
+
+  claim if layout_with_any_counter(
+    all, space, counter_widths, field_width, start, none, limit,
+  ) returns unfocused and unfocused.keeps_required(all) {
+    layout_with_any_counter(all, space, counter_widths, field_width, start, focus, limit)
+      .keeps_required(all)
+  }
+}

@@ -86,6 +86,10 @@ fn Case.is_over_limit(self, hidden: [Size]) -> Bool {
   @limit is some(limit) and not hidden.is_empty() and @all.size - hidden.size > limit
 }
 
+fn Case.hides_required(self, hidden: [Size]) -> Bool {
+  hidden.any(index => @all[index].is_required)
+}
+
 // Returns none if there's no layout.
 fn Case.expected_hidden(self) -> List<Size>? {
   var hidden = List<Size>()
@@ -106,10 +110,10 @@ fn Case.with_fixed(self, index: Size, width: Size) -> Case {
 // Each way to show the focus from this start, with the fewest hidden first.
 fn Case.views_of(self, focus: Size) -> List<View> {
   var hidden = @expected_hidden() else return []
-  keeps_required = not hidden.any(index => @all[index].is_required)
+  keeps_required = not @hides_required(hidden)
   var views = List<View>()
   while not hidden.has(focus) {
-    if keeps_required and hidden.any(index => @all[index].is_required) { break }
+    if keeps_required and @hides_required(hidden) { break }
     for width in reverse least_width(@all[focus])..@all[focus].full_width + 1 {
       if @with_fixed(focus, width).has_room(hidden, 0) {
         views.push(View { start: @start, hidden: hidden.sorted(), focus_width: width })
@@ -201,14 +205,20 @@ fn Case.layout(self) -> Layout {
 fn Case.check_promises(self, found: Layout) {
   expect Case { ..self, start: found.start }.layout() == found
   if @limit is some(limit) { @check_limit(found, limit) }
-  if found.hidden.any(index => @all[index].is_required) {
+  if @hides_required(found.hidden) {
     expect found.visible.all(placed => @all[placed.index].is_required)
   }
 
+  if @shows_required_unfocused() { expect not @hides_required(found.hidden) }
   if @focus is some(focus) and found.hidden.has(focus) {
     at_focus = Case { ..self, start: focus, focus: none }.layout() catch _ { return }
     expect at_focus.hidden.has(focus)
   }
+}
+
+fn Case.shows_required_unfocused(self) -> Bool {
+  unfocused = Case { ..self, focus: none }.layout() catch _ { return false }
+  not @hides_required(unfocused.hidden)
 }
 
 fn Case.check_limit(self, found: Layout, limit: Limit) {
@@ -402,6 +412,43 @@ test "random layouts agree with the model under a limit, with and without a focu
     case.start = rng.below(case.all.size + 3)
     Case { ..case, focus: none }.check()
     Case { ..case, focus: rng.below(case.all.size + 1) }.check()
+  }
+}
+
+// Here the required chips only just fit, and not beside their own counter unless that's narrow. So
+// whether they all show depends on which optional chips the start brings with them.
+fn tight_case(edit rng: random.Rng) -> Case {
+  var all = List.filled_by(4 + rng.below(9), _ => Chip {
+    full_width: rng.below(12),
+    shortest_width: rng.below(12),
+  })
+
+  for _ in 0..2 + rng.below(2) {
+    all[rng.below(all.size)] = Chip {
+      full_width: 4 + rng.below(12),
+      shortest_width: 3 + rng.below(4),
+      is_required: true,
+    }
+  }
+
+  max_rows = 1 + rng.below(2)
+  var counter_widths = List.filled_by(all.size + 1, _ => Size(rng.below(5)))
+  counter_widths[all.count(chip => not chip.is_required)] += rng.below(16)
+  Case {
+    all,
+    space: Space { width: (16 + rng.below(8)) / max_rows, max_rows, gap: rng.below(2) },
+    counter_widths,
+    field_width: if rng.below(2) == 0 { Size(rng.below(3)) } else { none },
+    start: rng.below(all.size + 3),
+    limit: if rng.below(3) == 0 { Limit(2 + rng.below(4)) } else { none },
+  }
+}
+
+test "any focus agrees with the model where the required chips only just fit" (seed: u64) {
+  var rng = random.new(seed)
+  for _ in 0..3 {
+    case = tight_case(edit rng)
+    for focus in 0..case.all.size { Case { ..case, focus }.check() }
   }
 }
 
