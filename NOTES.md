@@ -20,13 +20,16 @@
 7. The focused chip is trimmed last. Of the others, the longest are trimmed first, whatever rows
    they're in. None is trimmed below its shortest width.
 8. Chips are hidden in the order that README.md gives for the start that's used, and no more of them
-   than that order and my limit need, or than it takes to give the focused chip its best width. The
-   call fails only if no number of them gives a layout that keeps to the limit.
+   than that order and my limit need, or than it takes to give the focused chip the width that
+   rule 12 gives. The call fails only if no number of them gives a layout that keeps to the limit.
 9. I never see just a counter when one of my chips could show alone without breaking rule 6.
 10. I can always see the chip that has the focus, if it would show with the start at it.
-11. Widening the focused chip never hides a required chip where, from the same start, they would
-    all show.
-12. The start moves only towards the focus, and only until that chip can show at its best width.
+11. If all my required chips show with no focus, then giving a focus, and changing nothing else,
+    hides none of them. Nor does widening the focused chip hide one where they would all show from
+    the start that's used.
+12. The start moves only towards the focus, and only until that chip can show at its best width
+    without breaking rule 11. If no position up to the focus's own allows that, the start stays, and
+    the chip takes the most width that it can have from there with every required chip showing.
 13. If I pass back the start that I was given, and change nothing else, nothing moves.
 14. I never see more chips beside the counter than the limit that I set.
 

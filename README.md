@@ -104,7 +104,8 @@ start 3: 3 (180), 4 (66), 5 (66)
 ```
 
 The focus doesn't make an optional chip required. So if required chips fill the rows, or use up
-your limit, it can be on a chip that's hidden, which you can tell from `hidden`.
+your limit, it can be on a chip that's hidden, which you can tell from `hidden`. But if all your
+required chips show with no focus, they all show with any focus.
 
 ## Fewer chips, and wider
 A crowded field squeezes in as many chips as it can. To show fewer, give a `limit`, which is a whole
@@ -159,7 +160,11 @@ fn main() {
    A focus is ignored if it names no chip, or if that chip would be hidden even with the start at
    it.
 5. **Move the start.** If the focused chip can't show at its best width from your start, the start
-   moves towards it, to the first position from which it can.
+   moves towards it, to the first position from which it can. If every required chip shows from your
+   start with no focus, it passes over positions that would hide one. If that leaves none, up to and
+   including the focus's own, the start stays. The focused chip then takes the most width that it
+   can have from there with every required chip showing, and as few optional chips are hidden as
+   give it that.
 
 Steps 4 and 5 choose among the layouts that keep to your limit.
 
@@ -202,12 +207,13 @@ with more chips beside the counter than your limit doesn't count as possible.
   hidden, so is every optional one.
 - No more chips are hidden than that order needs, however the rest are wrapped and trimmed, except
   to give the focused chip its width.
-- No required chip is hidden if they could all show in that order.
+- No required chip is hidden if they could all show in that order, or in the order for the start
+  that you gave.
 - If some chip could show alone, then the call succeeds and shows at least one chip. Where there are
   required chips, only those count.
 
-Hiding in another order, or from another start, might show more chips, even required ones. So when
-the focus moves the start, a required chip that was showing can be hidden.
+Hiding in another order, or from another start, might show more chips, even required ones. And if
+your start hides a required chip anyway, a focus can hide others that were showing.
 
 **Trimming**
 - No chip is wider than its full width, or trimmed below its shortest.
@@ -222,6 +228,8 @@ The focused chip takes its width first. These rules say how the others share wha
   just one unit more. That's where the units go that can't be shared evenly.
 
 **The focus and the start**
+- If every required chip shows with no focus, then with any focus, and nothing else changed, the
+  call succeeds and they all show.
 - If the focused chip could show with the start at it, then the call succeeds and shows it. No
   layout with the same visible chips makes it wider.
 - If there's a counter, the focused chip is as wide as in any layout that has the start at it and
@@ -239,7 +247,10 @@ The focused chip takes its width first. These rules say how the others share wha
 ## What's only tested
 These are checked on random cases of up to twelve chips, with a slow model that works out every slot
 (tests/model.tests). With no start or focus, so is every mix of three from a small set.
-- A start that moves stops at the first position that gives the focused chip its best width.
+- A start that moves stops at the first position that gives the focused chip its best width, and
+  that shows every required chip if your start did.
+- The start stays short of the best width only if there's no such position, and the focused chip
+  then gets the most that it can have with every required chip showing.
 - Where required chips are hidden anyway, the focused chip still gets its best width, and the start
   stays if it can.
 - No chip is hidden to give the focused one more than its best width.

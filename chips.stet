@@ -329,6 +329,15 @@ pub fn layout(
     }
   }
 
+  // A layout that shows no chip keeps the required ones only if there are none.
+  prove every other: Layout {
+    if other.accounts_for(chips) and other.keeps_required(chips) and other.visible.size == 0 {
+      found.keeps_required(chips)
+    }
+  } by {
+    prove every index in found.hidden { other.hidden.has(index) }
+  }
+
   found
 }
 

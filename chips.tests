@@ -310,7 +310,8 @@ test "whether the required chips would all show is judged from each start" {
   widths = [0, 1, 4, 1]
   space = Space { width: 8 }
   expect layout(chips, space, n => widths[n]).summary() == (["abbbccc#"], 1, 0)
-  expect layout(chips, space, n => widths[n], focus: 1).summary() == (["bbbbbbb#"], 3, 1)
+  expect layout(chips, space, n => widths[n], focus: 1).summary() == (["abbbccc#"], 1, 0)
+  expect layout(chips, space, n => widths[n], start: 1, focus: 1).summary() == (["bbbbbbb#"], 3, 1)
 }
 
 test "the view follows the arrow keys back through the list, and forward again" {
@@ -369,6 +370,7 @@ test "with a focus, the counter is measured once each for the numbers that could
 // A start that was proposed wrongly would only cost time, so the model can't see that.
 test "skipping lands on the first start that gives the focus a width" (seed: u64) {
   has_limit = each(false, true)
+  keeps_required = each(false, true)
   var rng = random.new(seed)
   for _ in 0..10 {
     space = Space { width: 8 + rng.below(12), max_rows: 1 + rng.below(3), gap: rng.below(2) }
@@ -385,17 +387,16 @@ test "skipping lands on the first start that gives the focus a width" (seed: u64
     room = space.width - rng.below(5)
     field_width: Width? = if rng.below(2) == 0 { Size(rng.below(4)) } else { none }
     focus = Focus { index: rng.below(chips.size), width: rng.below(space.width) }
-    strip = Strip(focus, chips, room, counter_widths, field_width, space)
+    wanted = Offer { width: focus.width, keeps_required }
+    strip = Strip(focus, keeps_required, chips, room, counter_widths, field_width, space)
 
     // Going outwards from the focus, this is the last start that was seen to work.
     for direction in [-1, 1] {
       var nearest = focus.index, start = focus.index + direction
       while 0 <= start <= chips.size + 1 {
         expect strip.next_start(start) == nearest
-        if focus.shows_from(start, chips, room, counter_widths, field_width, space) {
-          nearest = start
-        }
-
+        offer = offer_from(start, focus.index, chips, room, counter_widths, field_width, space)
+        if wanted.is_met_by(offer) { nearest = start }
         start += direction
       }
     }

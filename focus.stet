@@ -5,10 +5,17 @@
 
 part of chips
 
-// The start to use, and the focused chip at its best width, unless the focus is ignored.
+// The start to use, and the focused chip at the width that it should get, unless the focus is
+// ignored.
 type View { start: Size, focus: Focus? }
 
-// Moves the start towards the chip at `index`, until that can show at its best width.
+// The most width that the focused chip can have from some start, and whether every required chip
+// shows with it.
+type Offer { width: Width, keeps_required: Bool }
+
+// Moves the start towards the chip at `index`, until that can show at its best width. If the
+// required chips all show from the given start, they have to from the new one too, or else it
+// stays.
 fn follow_focus(
   index: Size,
   start: Size,
@@ -20,14 +27,23 @@ fn follow_focus(
 ) -> View {
   proved require index < chips.size, counter_widths.size < chips.size
 
-  // The best width doesn't depend on the start, and the start moves only if it falls short of that.
-  claim result.focus?.width
-    == width_from(index, index, chips, room, counter_widths, field_width, space)
-  claim if result.focus is some(best) {
-    best.shows_from(result.start, chips, room, counter_widths, field_width, space)
-      and if best.shows_from(start, chips, room, counter_widths, field_width, space) {
-        result.start == start
+  // The best width doesn't depend on the start. The start moves only if it falls short of that, and
+  // only to one that doesn't.
+  claim if offer_from(index, index, chips, room, counter_widths, field_width, space) is some(best) {
+    result.focus is some(focus)
+      and (if offer_from(start, index, chips, room, counter_widths, field_width, space)
+            is some(given)
+          and given.width >= best.width {
+            result.start == start and focus.width == best.width
+          })
+      and if result.start != start {
+        offer_from(result.start, index, chips, room, counter_widths, field_width, space)
+            is some(used)
+          and used.width >= best.width
+          and focus.width == best.width
       }
+  } else {
+    result.focus is none
   }
 
   claim min(start, index) <= result.start <= max(start, index) and is_focus(result.focus, chips)
@@ -43,7 +59,8 @@ fn follow_focus(
 
   claim every rival: Layout {
     if result.focus is some(best)
-        and rival.is_option(result.start, chips, room, counter_widths, field_width, space)
+        and (rival.start == start or rival.start == result.start)
+        and rival.is_option(rival.start, chips, room, counter_widths, field_width, space)
         and rival.keeps_required(chips) {
       any other: Layout {
         other.is_option(result.start, chips, room, counter_widths, field_width, space)
@@ -69,39 +86,41 @@ fn follow_focus(
     }
   }
 
-  width = width_from(index, index, chips, room, counter_widths, field_width, space)
+  best = offer_from(index, index, chips, room, counter_widths, field_width, space)
     else return View { start, focus: none }
-  best = Focus { index, width }
+  focus = Focus { index, width: best.width }
+  if start == index { return View { start, focus } }
 
-  var moved = start
-  while moved != index
-      and not best.shows_from(moved, chips, room, counter_widths, field_width, space) {
+  given = offer_from(start, index, chips, room, counter_widths, field_width, space)
+  wanted = Offer { ..best, keeps_required: given?.keeps_required else false }
+  var moved = start, offer = given
+  while moved != index and not wanted.is_met_by(offer) {
     decreases max(index - moved, moved - index)
 
-    moved = Strip(best, chips, room, counter_widths, field_width, space).next_start(moved)
+    strip = Strip(focus, wanted.keeps_required, chips, room, counter_widths, field_width, space)
+    moved = strip.next_start(moved)
+    offer = if moved == index {
+      best
+    } else {
+      offer_from(moved, index, chips, room, counter_widths, field_width, space)
+    }
   }
 
-  View { start: moved, focus: best }
+  // No start gives the best width without hiding a required chip, so the given one stays.
+  if not wanted.is_met_by(offer) and given is some(Offer { width, .. }) {
+    return View { start, focus: Focus { index, width } }
+  }
+
+  View { start: moved, focus }
 }
 
-fn Focus.shows_from(
-  self,
-  start: Size,
-  chips: [Chip],
-  room: Int,
-  counter_widths: [Width],
-  field_width: Width?,
-  space: Space,
-) -> Bool {
-  proved require @index < chips.size, counter_widths.size < chips.size
-
-  width_from(start, @index, chips, room, counter_widths, field_width, space) is some(width)
-    and width >= @width
+fn Offer.is_met_by(self, other: Offer?) -> Bool {
+  other is some(offer) and offer.width >= @width and (offer.keeps_required or not @keeps_required)
 }
 
 // Returns the most width that hiding from this start can give the chip at `index`, or none if it
 // can't show. No required chip is hidden for it, if they can all show.
-fn width_from(
+fn offer_from(
   start: Size,
   index: Size,
   chips: [Chip],
@@ -109,34 +128,31 @@ fn width_from(
   counter_widths: [Width],
   field_width: Width?,
   space: Space,
-) -> Width? {
+) -> Offer? {
   proved require index < chips.size, counter_widths.size < chips.size
 
-  claim if result is some(width) {
-    width <= chips[index].full_width and any other: Layout {
+  claim if result is some(offer) {
+    offer.width <= chips[index].full_width and any other: Layout {
       other.is_option(start, chips, room, counter_widths, field_width, space)
         and other.shows(index)
-        and other.gives(Focus { index, width })
+        and other.gives(Focus { index, width: offer.width })
+        and if offer.keeps_required { other.keeps_required(chips) }
     }
   }
 
-  claim every rival: Layout {
-    if result is some(width)
-        and rival.is_option(start, chips, room, counter_widths, field_width, space)
-        and rival.keeps_required(chips) {
-      any other: Layout {
-        other.is_option(start, chips, room, counter_widths, field_width, space)
-          and other.keeps_required(chips)
-          and other.gives(Focus { index, width })
-      }
+  claim every other: Layout {
+    if result is some(offer)
+        and other.is_option(start, chips, room, counter_widths, field_width, space)
+        and other.keeps_required(chips) {
+      offer.keeps_required
     }
   }
 
   claim every other: Layout {
     if other.is_option(start, chips, room, counter_widths, field_width, space)
         and other.shows(index) {
-      result is some(width)
-        and if other.keeps_required(chips) { other.is_within(Focus { index, width }) }
+      result is some(offer)
+        and if other.keeps_required(chips) { other.is_within(Focus { index, width: offer.width }) }
     }
   }
 
@@ -156,10 +172,11 @@ fn width_from(
   if fewest < required_count
       and most_width(index, required_count, chips, order, counter_widths, field_width, space)
         is some(width) {
-    return width
+    return Offer { width, keeps_required: true }
   }
 
-  most_width(index, fewest, chips, order, counter_widths, field_width, space)
+  width = try most_width(index, fewest, chips, order, counter_widths, field_width, space)
+  Offer { width, keeps_required: fewest >= required_count }
 }
 
 // Returns the most width that the chip at `index` can have beside a counter, while at least the

@@ -22,11 +22,12 @@ type Tier { members: List<Member>, ahead: List<Span>, all: List<Span> }
 
 // `tiers` has the focused chip at the width that it should get, and `unwidened` has it at its
 // shortest. For each counter, `next_narrower` has the position of the next that's narrower, or else
-// the number of counters.
+// the number of counters. With `keeps_required`, a start that hides a required chip is of no use.
 type Strip {
   tiers: List<Tier>,
   unwidened: List<Tier>,
   required_count: Size,
+  keeps_required: Bool,
   focus: Size,
   counter_widths: [Width],
   next_narrower: List<Size>,
@@ -40,6 +41,7 @@ type Window { begins_as: Size, ends_as: Size }
 
 fn Strip.new(
   focus: Focus,
+  keeps_required: Bool,
   chips: [Chip],
   room: Int,
   counter_widths: [Width],
@@ -51,6 +53,7 @@ fn Strip.new(
     tiers: ranks.map(rank => Tier(rank, focus, chips, room, space)),
     unwidened: ranks.map(rank => Tier(rank, none, chips, room, space)),
     required_count: chips.count(chip => chip.is_required),
+    keeps_required,
     focus: focus.index,
     counter_widths,
     next_narrower: next_narrower(counter_widths),
@@ -146,9 +149,11 @@ fn Strip.could_show(self, low: Size, high: Size) -> Bool {
     }
   }
 
-  // If the required chips can all show from each of these starts, then they have to.
+  // Even without `keeps_required`, the required chips have to show if they can from each of these
+  // starts.
   if fewest < @required_count
-      and @can_fit(@required_count, @unwidened, Window { begins_as: low, ends_as: high }) {
+      and (@keeps_required
+        or @can_fit(@required_count, @unwidened, Window { begins_as: low, ends_as: high })) {
     fewest = @required_count
   }
 

@@ -134,14 +134,22 @@ fn Case.expected_view(self) -> View? {
       and focus < @all.size
       and Case { ..self, start: focus }.views_of(focus).filter_map(view => view.focus_width).max()
         is some(best) {
+    keeps_required = @expected_hidden() is some(hidden) and not @hides_required(hidden)
     var moved = copy self
     loop {
       for view in moved.views_of(focus) {
+        if keeps_required and @hides_required(view.hidden) { continue }
         if view.focus_width is some(width) and width >= best { return view }
       }
 
+      if moved.start == focus { break }
       moved.start += if moved.start < focus { 1 } else { -1 }
     }
+
+    // The start stays, and as few chips are hidden as give the focus the most that it can have.
+    views = @views_of(focus)
+    most = views.filter_map(view => view.focus_width).max()
+    return views.first_where(view => view.focus_width == most) else panic("the focus shows")
   }
 
   View { start: @start, hidden: try @expected_hidden(), focus_width: none }
