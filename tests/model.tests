@@ -423,38 +423,39 @@ test "random layouts agree with the model under a limit, with and without a focu
   }
 }
 
-// Here the required chips only just fit, and not beside their own counter unless that's narrow. So
-// whether they all show depends on which optional chips the start brings with them.
+// Here the required chips have little room beside the counter for all the optional ones. So whether
+// they all show depends on whether the start brings narrow optional chips with them, or wide ones.
 fn tight_case(edit rng: random.Rng) -> Case {
-  var all = List.filled_by(4 + rng.below(9), _ => Chip {
-    full_width: rng.below(12),
-    shortest_width: rng.below(12),
+  max_rows = 1 + rng.below(2)
+  width = (16 + rng.below(8)) / max_rows
+  var all = List.filled_by(6 + rng.below(7), _ => Chip {
+    full_width: if rng.below(2) == 0 { rng.below(4) } else { width - 4 },
+    shortest_width: rng.below(width * 3),
   })
 
   for _ in 0..2 + rng.below(2) {
     all[rng.below(all.size)] = Chip {
-      full_width: 4 + rng.below(12),
-      shortest_width: 3 + rng.below(4),
+      full_width: width / 2 + rng.below(width / 2),
+      shortest_width: 3 + rng.below(3),
       is_required: true,
     }
   }
 
-  max_rows = 1 + rng.below(2)
-  var counter_widths = List.filled_by(all.size + 1, _ => Size(rng.below(5)))
-  counter_widths[all.count(chip => not chip.is_required)] += rng.below(16)
+  var counter_widths = List.filled_by(all.size + 1, _ => Size(rng.below(3)))
+  counter_widths[all.count(chip => not chip.is_required)] = width - rng.below(3)
   Case {
     all,
-    space: Space { width: (16 + rng.below(8)) / max_rows, max_rows, gap: rng.below(2) },
+    space: Space { width, max_rows, gap: rng.below(2) },
     counter_widths,
     field_width: if rng.below(2) == 0 { Size(rng.below(3)) } else { none },
     start: rng.below(all.size + 3),
-    limit: if rng.below(3) == 0 { Limit(2 + rng.below(4)) } else { none },
+    limit: if rng.below(3) == 0 { Limit(2 + rng.below(5)) } else { none },
   }
 }
 
 test "any focus agrees with the model where the required chips only just fit" (seed: u64) {
   var rng = random.new(seed)
-  for _ in 0..3 {
+  for _ in 0..5 {
     case = tight_case(edit rng)
     for focus in 0..case.all.size { Case { ..case, focus }.check() }
   }
