@@ -38,6 +38,7 @@ fn check_jump(
 
   if found.start != new_start { panic("expected the start to become {new_start}") }
   if found.hidden.has(focus) { panic("the focus is hidden") }
+  if found.hidden.any(index => all[index].is_required) { panic("a required chip is hidden") }
   if limit is some(most) and found.visible.size != most { panic("expected {most} visible chips") }
 }
 
@@ -121,8 +122,30 @@ fn check_jumps() {
   )
 }
 
+// The last two chips are required, and both show only beside the counter for three visible chips.
+// So each start has to be tried, to see whether its optional chip fits in the first row.
+fn check_passing_over() {
+  last = chip_count - 1
+  focus = last - 1
+  space = Space { width: 600, max_rows: 2, gap: 4 }
+  var all = List.filled(chip_count, rigid(400))
+  all[0] = rigid(296)
+  all[focus] = Chip { full_width: 400, shortest_width: 300, is_required: true }
+  all[last] = rigid(463, is_required: true)
+  check_jump("no start will do", all, space, narrow_for_three, 0, focus, 0)
+
+  all[last - 9] = rigid(196)
+  check_jump("passing over", all, space, narrow_for_three, 0, focus, last - 9)
+  check_jump("three passing over", all, space, narrow_for_three, 0, focus, last - 9, limit: 3)
+}
+
+fn narrow_for_three(count: Size) -> Size {
+  if count == chip_count - 3 { 69 } else { 72 }
+}
+
 fn main() {
   check_jumps()
+  check_passing_over()
 
   // Ten of these fill a row, and the counter and the field take the place of three.
   names = List.filled_by(chip_count, index => Chip {
