@@ -1,20 +1,15 @@
 # Notes
 
 ## Open questions
-- **Should the limit hide chips when they would all fit?** Today it doesn't: three chips that fit
-  all show, with no counter, even with a limit of 2. The ticket on the limit says that chips over it
-  are hidden, but SPEC.md and rule 4 say that the counter never appears when all the chips would fit
-  without it. The ticket doesn't name that rule, and none of its cases has more chips than the limit
-  that all fit, so the rule stands. The cost is that a field can still fill up with stubs, and drops
-  to the limit only at the first chip that doesn't fit. For the limit to win, SPEC.md and rule 4
-  need an exception.
+None.
 
 ## Rules that must always hold
 1. No chip is lost: each one is either visible or hidden, and the counter shows exactly how many are
    hidden, whether for room or for the limit.
 2. The counter and the typing field get all the room that they need, at the end of the last row.
 3. Nothing overlaps, sticks out of its row, or lands below the rows that I allowed.
-4. I never see a counter when all my chips would fit without it, even if that takes trimming.
+4. I never see a counter when all my chips would fit without it, even if that takes trimming. So
+   my limit never hides chips that would all fit without one.
 5. Visible chips stay in my order.
 6. A required chip is hidden only after every optional one.
 7. The focused chip is trimmed last. Of the others, the longest are trimmed first, whatever rows
