@@ -1,7 +1,13 @@
 # Notes
 
 ## Open questions
-None.
+- **Should a focus that's ignored be widened, where every required chip shows?** Today it isn't. A
+  chip that would be hidden with the start at it has no best width, so its focus changes nothing,
+  even if it shows from the given start. The ticket on required chips could be read as widening it,
+  since no position gives it a best width. But it keeps the meaning of that term, and none of its
+  cases has such a focus. Take a row of 7 where only "+1" fits, 1 wide, and chips of 6, 6 and 7. The
+  first two are 1 at their shortest, and the second is required. With focus 1 they show as 3 and 3,
+  and the other reading would give 1 and 5.
 
 ## Rules that must always hold
 1. No chip is lost: each one is either visible or hidden, and the counter shows exactly how many are

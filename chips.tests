@@ -277,7 +277,7 @@ test "a focus that would be hidden even with the start at it is ignored" {
 
 test "a focus that's ignored isn't widened, though it shows from the given start" {
   // Two chips have to show for the counter to fit, and from chip 1 the second is too wide.
-  chips = [chip(6, 1), chip(6, 1), rigid(6)]
+  chips = [chip(6, 1), Chip { ..chip(6, 1), is_required: each(false, true) }, rigid(6)]
   found = layout(chips, Space { width: 7 }, count => if count == 1 { 1 } else { 9 }, focus: 1)
   expect found.picture() == ["aaabbb#"]
 }
