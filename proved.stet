@@ -46,7 +46,7 @@ pub fn nothing_moves(
 }
 
 // If every required chip shows with no focus, then they all show with any focus.
-pub proof fn focus_keeps_required(
+pub fn focus_keeps_required(
   all: [Chip],
   space: Space,
   counter_widths: [Width],
@@ -54,13 +54,18 @@ pub proof fn focus_keeps_required(
   start: Size,
   focus: Size,
   limit: Limit?,
-) {
+) -> Bool {
   require counter_widths.size == all.size + 1
 
-  claim if layout_with_any_counter(
+  claim succeeds and result
+
+  unfocused = layout_with_any_counter(
     all, space, counter_widths, field_width, start, none, limit,
-  ) returns unfocused and unfocused.keeps_required(all) {
-    layout_with_any_counter(all, space, counter_widths, field_width, start, focus, limit)
-      .keeps_required(all)
+  ) catch _ {
+    return true
   }
+
+  focused = layout_with_any_counter(all, space, counter_widths, field_width, start, focus, limit)
+  unfocused.hidden.any(index => all[index].is_required)
+    or not focused.hidden.any(index => all[index].is_required)
 }
