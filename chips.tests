@@ -1,12 +1,65 @@
 import random
 
+const one_row = Space { width: 21, gap: 1 }
+const two_rows = Space { ..one_row, max_rows: 2 }
+
+// With a field of 3, the last row has room for a chip of 8 beside "+9" but not beside "+10". So
+// three of twelve chips can show where two can't.
+const tight_rows = Space { width: 15, max_rows: 2, gap: 1 }
+
 fn chip(full_width: Width, shortest_width: Width) -> Chip { Chip { full_width, shortest_width } }
 
 fn rigid(width: Width) -> Chip { chip(width, width) }
 
-fn required(width: Width) -> Chip { Chip { ..rigid(width), is_required: true } }
+fn required(optional: Chip) -> Chip { Chip { ..optional, is_required: true } }
+
+// Chips that are 8 wide, and 4 at their shortest.
+fn names(count: Size, required_at: [Int] = []) -> List<Chip> {
+  List.filled_by(count, index => if required_at.has(index) {
+    required(chip(8, 4))
+  } else {
+    chip(8, 4)
+  })
+}
+
+// These chips, and then enough rigid ones of 8 to make twelve.
+fn twelve_chips(first: [Chip]) -> List<Chip> { first + List.filled(12 - first.size, rigid(8)) }
 
 fn plus(count: Size) -> Width { "+{count}".size }
+
+// Calls `layout` with a counter such as "+4", and a field of 3.
+fn lay_out(
+  chips: [Chip],
+  space: Space = one_row,
+  start: Size = 0,
+  focus: Size? = none,
+  limit: Limit? = none,
+) -> Layout {
+  layout(chips, space, plus, 3, start, focus, limit)
+}
+
+// Returns the numbers that the counter is measured for, in order, when there's no field.
+fn measured_counts(
+  chips: [Chip],
+  space: Space,
+  focus: Size? = none,
+  limit: Limit? = none,
+) -> List<Int> {
+  var measured = List<Int>()
+  _ = layout(chips, space, count => {
+    measured.push(count)
+    plus(count)
+  }, focus: focus, limit: limit)
+
+  measured
+}
+
+// A layout's picture, the number on its counter (0 if there's none), and its start.
+data Summary { rows: List<Text>, count: Size, start: Size }
+
+fn Layout.summary(self) -> Summary {
+  Summary { rows: @picture(), count: @counter?.count else 0, start: @start }
+}
 
 // Draws each row, with a for the first chip, b for the second, # for the counter and _ for the
 // field.
@@ -82,12 +135,14 @@ test "a larger number can have a narrower counter" {
 }
 
 test "a required chip stays, in its place, while optional ones before it are hidden" {
-  found = layout([rigid(3), rigid(3), rigid(3), required(3)], Space { width: 10, gap: 1 }, plus)
+  found =
+    layout([rigid(3), rigid(3), rigid(3), required(rigid(3))], Space { width: 10, gap: 1 }, plus)
   expect found.picture() == ["aaa ddd ##"] and found.hidden == [1, 2]
 }
 
 test "once a required chip is hidden, no optional one shows, however small" {
-  found = layout([rigid(1), required(4), required(6)], Space { width: 10, gap: 1 }, plus)
+  found =
+    layout([rigid(1), required(rigid(4)), required(rigid(6))], Space { width: 10, gap: 1 }, plus)
   expect found.picture() == ["bbbb ##"] and found.hidden == [0, 2]
 }
 
@@ -97,7 +152,7 @@ test "an optional chip that no row can hold is hidden alone" {
 }
 
 test "in a single row, a chip that can't fit beside the counter and the field is hidden alone" {
-  chips = [required(16), required(3), required(3)]
+  chips = [required(rigid(16)), required(rigid(3)), required(rigid(3))]
   found = layout(chips, Space { width: each(14..23), gap: 1 }, plus, 3)
   expect found.hidden == [0]
   expect layout([rigid(9), rigid(3), rigid(3)], Space { width: 10, gap: 1 }, plus).picture()
@@ -111,7 +166,8 @@ test "a chip that no row can hold goes first, even if no chip fits beside the co
 }
 
 test "a required chip that no row can hold takes the optional ones with it" {
-  found = layout([required(11), rigid(3), required(3)], Space { width: 10, gap: 1 }, plus)
+  found =
+    layout([required(rigid(11)), rigid(3), required(rigid(3))], Space { width: 10, gap: 1 }, plus)
   expect found.picture() == ["ccc ##"] and found.hidden == [0, 1]
 }
 
@@ -135,9 +191,9 @@ test "chips aren't hidden out of order, even if only that would make room for th
 }
 
 test "a wide chip that just fits is kept, though hiding it would show more of the later ones" {
-  chips = [required(7), required(3), required(3)]
+  chips = [required(rigid(7)), required(rigid(3)), required(rigid(3))]
   expect layout(chips, Space { width: 10, gap: 1 }, plus).picture() == ["aaaaaaa ##"]
-  expect layout([required(8)] + chips[1..], Space { width: 10, gap: 1 }, plus).picture()
+  expect layout([required(rigid(8))] + chips[1..], Space { width: 10, gap: 1 }, plus).picture()
     == ["bbb ccc ##"]
 }
 
@@ -182,30 +238,18 @@ test "the largest widths and row limit don't overflow" {
 }
 
 test "the counter is measured only for numbers that could be the answer, and once for each" {
-  var measured = List<Int>()
-  for chip_count in [3, 1000] {
-    _ = layout(List.filled(chip_count, rigid(3)), Space { width: 11, gap: 1 }, count => {
-      measured.push(count)
-      plus(count)
-    })
-  }
-
-  expect measured == [999, 997, 998]
-}
-
-fn names(count: Size) -> List<Chip> { List.filled(count, chip(8, 4)) }
-
-fn scrolled(chips: [Chip], start: Size, focus: Size? = none) -> Layout {
-  layout(chips, Space { width: 21, gap: 1 }, plus, 3, start, focus)
+  space = Space { width: 11, gap: 1 }
+  expect measured_counts(List.filled(3, rigid(3)), space) == []
+  expect measured_counts(List.filled(1000, rigid(3)), space) == [999, 997, 998]
 }
 
 test "the view begins at the start, and earlier chips come back once the later ones all show" {
-  found = scrolled(names(6), 2)
+  found = lay_out(names(6), start: 2)
   expect found.picture() == ["cccc dddd eeee ## ___"]
   expect found.start == 2 and found.counter?.count == 3 and found.hidden == [0, 1, 5]
 
   start: Size = each(5, 6, 99, Size.largest())
-  newest = scrolled(names(6), start)
+  newest = lay_out(names(6), start: start)
   expect newest.picture() == ["dddd eeee ffff ## ___"]
   expect newest.start == start and newest.counter?.count == 3
 }
@@ -213,84 +257,91 @@ test "the view begins at the start, and earlier chips come back once the later o
 test "a chip that's too wide to show goes first, wherever the start is" {
   var chips = names(6)
   chips[3] = rigid(30)
-  expect scrolled(chips, 2).picture() == ["cccc eeee ffff ## ___"]
+  expect lay_out(chips, start: 2).picture() == ["cccc eeee ffff ## ___"]
 }
 
 test "a required chip stays, though it's before the start" {
-  expect scrolled([required(4)] + names(5), 6).picture() == ["aaaa eeee ffff ## ___"]
+  expect lay_out([required(rigid(4))] + names(5), start: 6).picture() == ["aaaa eeee ffff ## ___"]
 }
 
 test "the focused chip is trimmed last, and no counter comes to widen it where all the chips fit" {
-  found = scrolled(names(3), 2, 1)
+  found = lay_out(names(3), start: 2, focus: 1)
   expect found.picture() == ["aaaa bbbbbbb cccc ___"] and found.start == 2
-  expect scrolled(names(3), 2).picture() == ["aaaaa bbbbb ccccc ___"]
+  expect lay_out(names(3), start: 2).picture() == ["aaaaa bbbbb ccccc ___"]
 }
 
 test "the other chips share what the focused one leaves, and the longest is trimmed first" {
   chips = [chip(9, 1), chip(2, 1), chip(8, 1)]
-  expect scrolled(chips, 0, 2).picture() == ["aaaaa bb cccccccc ___"]
+  expect lay_out(chips, start: 0, focus: 2).picture() == ["aaaaa bb cccccccc ___"]
 }
 
 test "a focus that names no chip is ignored" {
   focus: Size = each(6, Size.largest())
-  expect scrolled(names(6), 2, focus) == scrolled(names(6), 2)
-  expect scrolled([], 0, 0) == scrolled([], 0)
-}
-
-fn Layout.summary(self) -> (List<Text>, Int, Int) { (@picture(), @counter?.count else 0, @start) }
-
-// Six names, of which the first few are required.
-fn required_names(count: Size) -> List<Chip> {
-  List.filled_by(6, index => Chip { ..chip(8, 4), is_required: index < count })
+  expect lay_out(names(6), start: 2, focus: focus) == lay_out(names(6), start: 2)
+  expect lay_out([], start: 0, focus: 0) == lay_out([], start: 0)
 }
 
 test "the start moves towards the focus only as far as it must" {
-  expect scrolled(names(6), 2, 3).summary() == (["ccccc dddddddd ## ___"], 4, 2)
-  expect scrolled(names(6), 2, 4).summary() == (["ddddd eeeeeeee ## ___"], 4, 3)
-  expect scrolled(names(6), 2, 0).summary() == (["aaaaaaaa bbbbb ## ___"], 4, 0)
+  expect lay_out(names(6), start: 2, focus: 3).summary()
+    == Summary { rows: ["ccccc dddddddd ## ___"], count: 4, start: 2 }
+  expect lay_out(names(6), start: 2, focus: 4).summary()
+    == Summary { rows: ["ddddd eeeeeeee ## ___"], count: 4, start: 3 }
+  expect lay_out(names(6), start: 2, focus: 0).summary()
+    == Summary { rows: ["aaaaaaaa bbbbb ## ___"], count: 4, start: 0 }
 }
 
 test "a start past the end stays there until the focus goes back out of view" {
   start: Size = each(6, Size.largest())
-  expect scrolled(names(6), start, 5).summary() == (["eeeee ffffffff ## ___"], 4, start)
-  expect scrolled(names(6), start, 4).summary() == (["eeeeeeee fffff ## ___"], 4, start)
-  expect scrolled(names(6), start, 3).summary() == (["dddddddd eeeee ## ___"], 4, 3)
+  expect lay_out(names(6), start: start, focus: 5).summary()
+    == Summary { rows: ["eeeee ffffffff ## ___"], count: 4, start }
+  expect lay_out(names(6), start: start, focus: 4).summary()
+    == Summary { rows: ["eeeeeeee fffff ## ___"], count: 4, start }
+  expect lay_out(names(6), start: start, focus: 3).summary()
+    == Summary { rows: ["dddddddd eeeee ## ___"], count: 4, start: 3 }
 }
 
 test "a required chip stays beside the focus, and can have the focus without moving the start" {
-  expect scrolled(required_names(1), 6, 5).summary() == (["aaaaa ffffffff ## ___"], 4, 6)
-  expect scrolled(required_names(1), 6, 0).summary() == (["aaaaaaaa fffff ## ___"], 4, 6)
+  expect lay_out(names(6, required_at: [0]), start: 6, focus: 5).summary()
+    == Summary { rows: ["aaaaa ffffffff ## ___"], count: 4, start: 6 }
+  expect lay_out(names(6, required_at: [0]), start: 6, focus: 0).summary()
+    == Summary { rows: ["aaaaaaaa fffff ## ___"], count: 4, start: 6 }
 }
 
 test "widening hides no required chip where they would all show" {
-  expect scrolled(required_names(2), 0, 5).summary() == (["aaaa bbbb ffff ## ___"], 3, 5)
-  expect scrolled(required_names(3), 0, 1).summary() == (["aaaa bbbb cccc ## ___"], 3, 0)
+  expect lay_out(names(6, required_at: [0, 1]), start: 0, focus: 5).summary()
+    == Summary { rows: ["aaaa bbbb ffff ## ___"], count: 3, start: 5 }
+  expect lay_out(names(6, required_at: [0, 1, 2]), start: 0, focus: 1).summary()
+    == Summary { rows: ["aaaa bbbb cccc ## ___"], count: 3, start: 0 }
 }
 
 test "widening hides more required chips where some are hidden anyway" {
-  expect scrolled(required_names(6), 0, 4).summary() == (["ddddd eeeeeeee ## ___"], 4, 3)
+  expect lay_out(names(6, required_at: [0, 1, 2, 3, 4, 5]), start: 0, focus: 4).summary()
+    == Summary { rows: ["ddddd eeeeeeee ## ___"], count: 4, start: 3 }
 }
 
 test "a focus that would be hidden even with the start at it is ignored" {
-  expect scrolled(required_names(3), 0, 5).summary() == (["aaaa bbbb cccc ## ___"], 3, 0)
+  expect lay_out(names(6, required_at: [0, 1, 2]), start: 0, focus: 5).summary()
+    == Summary { rows: ["aaaa bbbb cccc ## ___"], count: 3, start: 0 }
 }
 
 test "a focus that's ignored isn't widened, though it shows from the given start" {
   // Two chips have to show for the counter to fit, and from chip 1 the second is too wide.
-  chips = [chip(6, 1), Chip { ..chip(6, 1), is_required: each(false, true) }, rigid(6)]
+  chips = [chip(6, 1), each(chip(6, 1), required(chip(6, 1))), rigid(6)]
   found = layout(chips, Space { width: 7 }, count => if count == 1 { 1 } else { 9 }, focus: 1)
   expect found.picture() == ["aaabbb#"]
 }
 
 test "widening can make the counter wider" {
-  expect scrolled(names(12), 0).summary() == (["aaaa bbbb cccc ## ___"], 9, 0)
-  expect scrolled(names(12), 0, 11).summary() == (["kkkk llllllll ### ___"], 10, 10)
+  expect lay_out(names(12), start: 0).summary()
+    == Summary { rows: ["aaaa bbbb cccc ## ___"], count: 9, start: 0 }
+  expect lay_out(names(12), start: 0, focus: 11).summary()
+    == Summary { rows: ["kkkk llllllll ### ___"], count: 10, start: 10 }
 }
 
 test "a chip stays beside the focus if hiding it would cost more room in the counter" {
   chips = [chip(30, 4), rigid(1)] + names(9)
   found = layout(chips, Space { width: 21 }, count => if count < 10 { 2 } else { 4 }, focus: 0)
-  expect found.summary() == (["aaaaaaaaaaaaaaaaaab##"], 9, 0)
+  expect found.summary() == Summary { rows: ["aaaaaaaaaaaaaaaaaab##"], count: 9, start: 0 }
 }
 
 test "a start that leaves the focus more than its best width stays, and the chip takes that room" {
@@ -298,26 +349,29 @@ test "a start that leaves the focus more than its best width stays, and the chip
   widths = [0, 1, 3]
   space = Space { width: 10 }
   expect layout(chips, space, n => widths[n], start: 1, focus: 1).summary()
-    == (["bbbbbbb###"], 2, 1)
+    == Summary { rows: ["bbbbbbb###"], count: 2, start: 1 }
   expect layout(chips, space, n => widths[n], start: 0, focus: 1).summary()
-    == (["abbbbbbbb#"], 1, 0)
+    == Summary { rows: ["abbbbbbbb#"], count: 1, start: 0 }
 }
 
 test "whether the required chips would all show is judged from each start" {
   // Both show only beside the counter for one chip, so the optional chip has to be the narrow one.
-  wide = Chip { ..chip(20, 3), is_required: true }
+  wide = required(chip(20, 3))
   chips = [rigid(1), wide, wide, rigid(5)]
   widths = [0, 1, 4, 1]
   space = Space { width: 8 }
-  expect layout(chips, space, n => widths[n]).summary() == (["abbbccc#"], 1, 0)
-  expect layout(chips, space, n => widths[n], focus: 1).summary() == (["abbbccc#"], 1, 0)
-  expect layout(chips, space, n => widths[n], start: 1, focus: 1).summary() == (["bbbbbbb#"], 3, 1)
+  expect layout(chips, space, n => widths[n]).summary()
+    == Summary { rows: ["abbbccc#"], count: 1, start: 0 }
+  expect layout(chips, space, n => widths[n], focus: 1).summary()
+    == Summary { rows: ["abbbccc#"], count: 1, start: 0 }
+  expect layout(chips, space, n => widths[n], start: 1, focus: 1).summary()
+    == Summary { rows: ["bbbbbbb#"], count: 3, start: 1 }
 }
 
 test "the view follows the arrow keys back through the list, and forward again" {
   var start: Size = 6, starts = List<Int>()
   for focus in [5, 4, 3, 2, 1, 0, 1, 2, 3, 4, 5] {
-    found = scrolled(names(6), start, focus)
+    found = lay_out(names(6), start: start, focus: focus)
     expect found.visible.any(placed => placed.index == focus and placed.slot.width == 8)
     start = found.start
     starts.push(start)
@@ -339,32 +393,29 @@ test "the start moves on from where the call would fail" {
   chips = [rigid(2)] + List.filled(10, rigid(1))
   space = Space { width: 2, max_rows: 2 }
   expect layout(chips, space, plus, start: 0) fails :for_counter
-  expect layout(chips, space, plus, start: 0, focus: 2).summary() == (["bc", "##"], 9, 1)
-  expect layout(chips, space, plus, start: 1, focus: 0).summary() == (["bc", "##"], 9, 1)
+  expect layout(chips, space, plus, start: 0, focus: 2).summary()
+    == Summary { rows: ["bc", "##"], count: 9, start: 1 }
+  expect layout(chips, space, plus, start: 1, focus: 0).summary()
+    == Summary { rows: ["bc", "##"], count: 9, start: 1 }
 }
 
 test "the focus is followed across two rows" {
-  found = layout(names(9), Space { width: 21, max_rows: 2, gap: 1 }, plus, 3, 0, 7)
-  expect found.summary() == (["ccccc ddddd eeee ffff", "ggggg hhhhhhhh ## ___"], 3, 2)
+  found = lay_out(names(9), two_rows, start: 0, focus: 7)
+  expect found.summary()
+    == Summary { rows: ["ccccc ddddd eeee ffff", "ggggg hhhhhhhh ## ___"], count: 3, start: 2 }
 }
 
 test "a focused chip that's wider than a row gets a whole row" {
   var chips = names(9)
   chips[4] = chip(40, 4)
-  found = layout(chips, Space { width: 21, max_rows: 2, gap: 1 }, plus, 3, 0, 4)
-  expect found.summary() == (["eeeeeeeeeeeeeeeeeeeee", "ffff gggg hhhh ## ___"], 5, 4)
+  found = lay_out(chips, two_rows, start: 0, focus: 4)
+  expect found.summary()
+    == Summary { rows: ["eeeeeeeeeeeeeeeeeeeee", "ffff gggg hhhh ## ___"], count: 5, start: 4 }
 }
 
 test "with a focus, the counter is measured once each for the numbers that could be the answer" {
-  var measured = List<Int>()
-  for chip_count in [3, 1000] {
-    _ = layout(names(chip_count), Space { width: 21, gap: 1 }, count => {
-      measured.push(count)
-      plus(count)
-    }, focus: chip_count - 1)
-  }
-
-  expect measured == [999, 998, 997, 996]
+  expect measured_counts(names(3), one_row, focus: 2) == []
+  expect measured_counts(names(1000), one_row, focus: 999) == [999, 998, 997, 996]
 }
 
 // A start that was proposed wrongly would only cost time, so the model can't see that.
@@ -403,138 +454,129 @@ test "skipping lands on the first start that gives the focus a width" (seed: u64
   }
 }
 
-fn limited(
-  chips: [Chip],
-  limit: Limit,
-  max_rows: RowCount = 1,
-  start: Size = 0,
-  focus: Size? = none,
-) -> Layout {
-  layout(chips, Space { width: 21, max_rows, gap: 1 }, plus, 3, start, focus, limit)
-}
-
 test "a limit shows fewer chips, and they get the room that's freed" {
-  expect limited(names(6), 2).summary() == (["aaaaaaa bbbbbb ## ___"], 4, 0)
-  expect limited(names(6), 1).summary() == (["aaaaaaaa ## _________"], 5, 0)
+  expect lay_out(names(6), limit: 2).summary()
+    == Summary { rows: ["aaaaaaa bbbbbb ## ___"], count: 4, start: 0 }
+  expect lay_out(names(6), limit: 1).summary()
+    == Summary { rows: ["aaaaaaaa ## _________"], count: 5, start: 0 }
 }
 
 test "a limit that isn't passed changes nothing" {
-  found = limited(names(6), each(3, 4, 99, Int.max_value()))
-  expect found.summary() == (["aaaa bbbb cccc ## ___"], 3, 0) and found == scrolled(names(6), 0)
-  expect limited(names(3), 3).summary() == (["aaaaa bbbbb ccccc ___"], 0, 0)
-  expect limited([], 1) == scrolled([], 0)
+  found = lay_out(names(6), limit: each(3, 4, 99, Int.max_value()))
+  expect found.summary() == Summary { rows: ["aaaa bbbb cccc ## ___"], count: 3, start: 0 }
+  expect found == lay_out(names(6))
+  expect lay_out(names(3), limit: 3).summary()
+    == Summary { rows: ["aaaaa bbbbb ccccc ___"], count: 0, start: 0 }
+  expect lay_out([], limit: 1) == lay_out([])
 }
 
 test "a limit brings no counter where all the chips fit without one" {
   limit: Limit = each(1, 2)
-  expect limited(names(3), limit).summary() == (["aaaaa bbbbb ccccc ___"], 0, 0)
-  expect limited(names(3), limit, focus: 2) == scrolled(names(3), 0, 2)
-  expect limited(names(4), limit).visible.size == limit
+  expect lay_out(names(3), limit: limit).summary()
+    == Summary { rows: ["aaaaa bbbbb ccccc ___"], count: 0, start: 0 }
+  expect lay_out(names(3), focus: 2, limit: limit) == lay_out(names(3), focus: 2)
+  expect lay_out(names(4), limit: limit).visible.size == limit
 }
 
 test "with a limit, the view still begins at the start" {
-  expect limited(names(6), 2, start: 2).summary() == (["ccccccc dddddd ## ___"], 4, 2)
-  expect limited(names(6), 2, start: 6).summary() == (["eeeeeee ffffff ## ___"], 4, 6)
+  expect lay_out(names(6), start: 2, limit: 2).summary()
+    == Summary { rows: ["ccccccc dddddd ## ___"], count: 4, start: 2 }
+  expect lay_out(names(6), start: 6, limit: 2).summary()
+    == Summary { rows: ["eeeeeee ffffff ## ___"], count: 4, start: 6 }
 }
 
 test "required chips count towards the limit, and are hidden for it last" {
-  var chips = names(6)
-  chips[4].is_required = true
-  expect limited(chips, 2).summary() == (["aaaaaaa eeeeee ## ___"], 4, 0)
-
-  for index in [3, 5] { chips[index].is_required = true }
-  expect limited(chips, 2).summary() == (["ddddddd eeeeee ## ___"], 4, 0)
+  expect lay_out(names(6, required_at: [4]), limit: 2).summary()
+    == Summary { rows: ["aaaaaaa eeeeee ## ___"], count: 4, start: 0 }
+  expect lay_out(names(6, required_at: [3, 4, 5]), limit: 2).summary()
+    == Summary { rows: ["ddddddd eeeeee ## ___"], count: 4, start: 0 }
 }
 
 test "the chips within the limit wrap as usual, and may take fewer rows" {
-  expect limited(names(9), 3, max_rows: 2).summary()
-    == (["aaaaaaaa bbbbbbbb", "cccccccc ## _________"], 6, 0)
-  expect limited(names(9), 2, max_rows: 2).summary()
-    == (["aaaaaaaa bbbbbbbb", "## __________________"], 7, 0)
-  expect limited(names(9), 1, max_rows: 2).summary() == (["aaaaaaaa ## _________"], 8, 0)
+  expect lay_out(names(9), two_rows, limit: 3).summary()
+    == Summary { rows: ["aaaaaaaa bbbbbbbb", "cccccccc ## _________"], count: 6, start: 0 }
+  expect lay_out(names(9), two_rows, limit: 2).summary()
+    == Summary { rows: ["aaaaaaaa bbbbbbbb", "## __________________"], count: 7, start: 0 }
+  expect lay_out(names(9), two_rows, limit: 1).summary()
+    == Summary { rows: ["aaaaaaaa ## _________"], count: 8, start: 0 }
 }
 
 test "the start moves when the limit would hide the focused chip" {
-  expect limited(names(6), 1, focus: 1).summary() == (["bbbbbbbb ## _________"], 5, 1)
-  expect scrolled(names(6), 0, 1).start == 0
-  expect limited(names(9), 3, max_rows: 2, focus: 7).summary()
-    == (["ffffffff gggggggg", "hhhhhhhh ## _________"], 6, 5)
+  expect lay_out(names(6), focus: 1, limit: 1).summary()
+    == Summary { rows: ["bbbbbbbb ## _________"], count: 5, start: 1 }
+  expect lay_out(names(6), focus: 1).start == 0
+  expect lay_out(names(9), two_rows, focus: 7, limit: 3).summary()
+    == Summary { rows: ["ffffffff gggggggg", "hhhhhhhh ## _________"], count: 6, start: 5 }
 }
 
 test "the focus is ignored if required chips use up the limit" {
-  expect limited(required_names(1), 1, focus: 5).summary() == (["aaaaaaaa ## _________"], 5, 0)
+  expect lay_out(names(6, required_at: [0]), focus: 5, limit: 1).summary()
+    == Summary { rows: ["aaaaaaaa ## _________"], count: 5, start: 0 }
 }
 
 test "the limit can make the counter wider" {
-  expect limited(names(12), 2).summary() == (["aaaaaa bbbbbb ### ___"], 10, 0)
+  expect lay_out(names(12), limit: 2).summary()
+    == Summary { rows: ["aaaaaa bbbbbb ### ___"], count: 10, start: 0 }
 }
 
 test "the call fails if the counter only fits with more chips than the limit" {
   space = Space { width: 6, max_rows: 3, gap: 1 }
   expect layout(names(11), space, plus, 3, limit: 2).summary()
-    == (["aaaaaa", "bbbbbb", "## ___"], 9, 0)
+    == Summary { rows: ["aaaaaa", "bbbbbb", "## ___"], count: 9, start: 0 }
   expect layout(names(11), space, plus, 3, limit: 1) fails :for_counter
 }
 
 test "fewer chips than the limit show if only their counter fits" {
   words = ["", "one", "two", "three", "four", "five"]
   space = Space { width: 4, max_rows: 4 }
-  expect layout(names(5), space, n => words[n].size, limit: 2).summary() == (["aaaa", "####"], 4, 0)
+  expect layout(names(5), space, n => words[n].size, limit: 2).summary()
+    == Summary { rows: ["aaaa", "####"], count: 4, start: 0 }
 }
 
 test "the counter isn't measured for numbers that the limit rules out" {
-  var measured = List<Int>()
   focus: Size? = each(none, some(999))
-  _ = layout(names(1000), Space { width: 21, gap: 1 }, count => {
-    measured.push(count)
-    plus(count)
-  }, focus: focus, limit: 2)
-
-  expect measured == [999, 998]
-}
-
-fn Chip.as_required(self) -> Chip { Chip { ..self, is_required: true } }
-
-// Lays out twelve chips in two rows, which begin with these. The second row has room for a chip of
-// 8 beside "+9" but not beside "+10", so three chips can show where two can't.
-fn crowded(first: [Chip], start: Size = 0, focus: Size? = none, limit: Limit? = none) -> Layout {
-  chips = first + List.filled(12 - first.size, rigid(8))
-  layout(chips, Space { width: 15, max_rows: 2, gap: 1 }, plus, 3, start, focus, limit)
+  expect measured_counts(names(1000), one_row, focus: focus, limit: 2) == [999, 998]
 }
 
 test "the focus hides no required chip that shows without it" {
-  chips = [rigid(6), required(8), chip(12, 8).as_required()]
+  chips = twelve_chips([rigid(6), required(rigid(8)), required(chip(12, 8))])
   limit: Limit? = each(none, some(3))
-  found = crowded(chips, focus: 2, limit: limit)
-  expect found.summary() == (["aaaaaa bbbbbbbb", "cccccccc ## ___"], 9, 0)
-  expect found == crowded(chips, limit: limit)
+  found = lay_out(chips, tight_rows, focus: 2, limit: limit)
+  expect found.summary()
+    == Summary { rows: ["aaaaaa bbbbbbbb", "cccccccc ## ___"], count: 9, start: 0 }
+  expect found == lay_out(chips, tight_rows, limit: limit)
 }
 
 test "the focused chip takes what width it can with every required chip showing" {
-  chips = [chip(6, 3), chip(12, 8).as_required(), required(8)]
-  expect crowded(chips, focus: 1).summary() == (["aaa bbbbbbbbbbb", "cccccccc ## ___"], 9, 0)
+  chips = twelve_chips([chip(6, 3), required(chip(12, 8)), required(rigid(8))])
+  expect lay_out(chips, tight_rows, focus: 1).summary()
+    == Summary { rows: ["aaa bbbbbbbbbbb", "cccccccc ## ___"], count: 9, start: 0 }
 }
 
 test "an optional chip gives way to the focused one, even short of its best width" {
-  chips = [rigid(3), rigid(2), chip(14, 8).as_required(), required(8)]
-  expect crowded(chips).summary() == (["aaa bb cccccccc", "dddddddd ## ___"], 8, 0)
-  expect crowded(chips, focus: 2).summary() == (["aaa ccccccccccc", "dddddddd ## ___"], 9, 0)
+  chips = twelve_chips([rigid(3), rigid(2), required(chip(14, 8)), required(rigid(8))])
+  expect lay_out(chips, tight_rows).summary()
+    == Summary { rows: ["aaa bb cccccccc", "dddddddd ## ___"], count: 8, start: 0 }
+  expect lay_out(chips, tight_rows, focus: 2).summary()
+    == Summary { rows: ["aaa ccccccccccc", "dddddddd ## ___"], count: 9, start: 0 }
 }
 
 test "the start passes over a position that would hide a required chip" {
-  chips = [rigid(6), rigid(8), rigid(3), chip(11, 8).as_required(), required(8)]
-  expect crowded(chips, focus: 3).summary() == (["ccc ddddddddddd", "eeeeeeee ## ___"], 9, 2)
+  chips = twelve_chips([rigid(6), rigid(8), rigid(3), required(chip(11, 8)), required(rigid(8))])
+  expect lay_out(chips, tight_rows, focus: 3).summary()
+    == Summary { rows: ["ccc ddddddddddd", "eeeeeeee ## ___"], count: 9, start: 2 }
 }
 
 test "the start stays past the end if going back to the focus would hide a required chip" {
-  chips = [chip(12, 8).as_required()] + List.filled(9, rigid(8)) + [rigid(6), required(8)]
+  chips = [required(chip(12, 8))] + List.filled(9, rigid(8)) + [rigid(6), required(rigid(8))]
   start: Size = each(12, Size.largest())
-  expect crowded(chips, start, 0).summary() == (["aaaaaaaa kkkkkk", "llllllll ## ___"], 9, start)
+  expect lay_out(chips, tight_rows, start: start, focus: 0).summary()
+    == Summary { rows: ["aaaaaaaa kkkkkk", "llllllll ## ___"], count: 9, start }
 }
 
 test "the focus gets its best width where the given start hides a required chip anyway" {
-  chips = [rigid(6), required(8), chip(12, 8).as_required()]
-  expected: (List<Text>, Int, Int) = (["cccccccccccc", "### ___________"], 11, 2)
-  expect crowded(chips, each(1, 2), 2).summary() == expected
-  expect crowded(chips, focus: 2, limit: 2).summary() == expected
+  chips = twelve_chips([rigid(6), required(rigid(8)), required(chip(12, 8))])
+  expected = Summary { rows: ["cccccccccccc", "### ___________"], count: 11, start: 2 }
+  expect lay_out(chips, tight_rows, start: each(1, 2), focus: 2).summary() == expected
+  expect lay_out(chips, tight_rows, focus: 2, limit: 2).summary() == expected
 }
