@@ -1,4 +1,4 @@
-import random
+// Worked examples of `layout`, by topic. tests/model.tests has the random cases.
 
 const one_row = Space { width: 21, gap: 1 }
 const two_rows = Space { ..one_row, max_rows: 2 }
@@ -80,6 +80,8 @@ fn draw(edit lines: List<Text>, slot: Slot, letter: Str) {
   lines[slot.row] = lines[slot.row].pad_end(slot.x) + letter.repeat(slot.width)
 }
 
+// Wrapping and trimming
+
 test "there's no counter when the chips fit exactly" {
   found = layout([rigid(4), rigid(3), rigid(1)], Space { width: 10, gap: 1 }, plus)
   expect found.picture() == ["aaaa bbb c"]
@@ -114,6 +116,33 @@ test "a chip whose shortest width is over its full one keeps its full one" {
   expect layout([chip(2, 5), chip(9, 1)], Space { width: 6, gap: 1 }, plus).picture() == ["aa bbb"]
 }
 
+// The typing field
+
+test "the field takes the rest of the last row" {
+  expect layout([rigid(3)], Space { width: 10, gap: 1 }, plus, 2).picture() == ["aaa ______"]
+}
+
+test "the field wraps to a spare row, and otherwise chips are trimmed for it, and then hidden" {
+  chips = [chip(4, 3), chip(5, 3)]
+  space = Space { width: 10, gap: 1 }
+  expect layout(chips, Space { ..space, max_rows: 2 }, plus, 2).picture()
+    == ["aaaa bbbbb", "__________"]
+  expect layout(chips, space, plus, 2).picture() == ["aaa bbb __"]
+  expect layout(chips, space, plus, 3).picture() == ["aaa ## ___"]
+}
+
+test "the counter follows the field to the last row, though it would fit in the row above" {
+  found = layout([rigid(6), rigid(6)], Space { width: 10, max_rows: 2, gap: 1 }, plus, 4)
+  expect found.picture() == ["aaaaaa", "## _______"]
+}
+
+test "with no chips there's only the field, or no row at all" {
+  expect layout([], Space { width: 4 }, plus, 1).picture() == ["____"]
+  expect layout([], Space { width: 4 }, plus).row_count == 0
+}
+
+// The counter
+
 test "the counter can push out a chip that had fitted" {
   found = layout(List.filled(5, rigid(4)), Space { width: 9, max_rows: 2, gap: 1 }, plus)
   expect found.picture() == ["aaaa bbbb", "cccc ##"]
@@ -133,6 +162,21 @@ test "a larger number can have a narrower counter" {
     layout(List.filled(5, rigid(2)), Space { width: 4, max_rows: 2, gap: 1 }, n => words[n].size)
   expect found.picture() == ["aa", "####"] and found.counter?.count == 4
 }
+
+test "the counter can stand alone, but is never clipped" {
+  expect layout([rigid(5)], Space { width: 2 }, plus).picture() == ["##"]
+  expect layout([rigid(5)], Space { width: 1 }, plus) fails :for_counter
+  expect layout([rigid(1)], Space { width: 1 }, plus).picture() == ["a"]
+}
+
+test "a smaller number is shown where the counter for all the chips would be too wide" {
+  space = Space { width: 2, max_rows: 2 }
+  found = layout(List.filled(10, rigid(2)), space, plus)
+  expect found.picture() == ["aa", "##"] and found.counter?.count == 9
+  expect layout(List.filled(11, rigid(2)), space, plus) fails :for_counter
+}
+
+// Which chips are hidden
 
 test "a required chip stays, in its place, while optional ones before it are hidden" {
   found =
@@ -171,76 +215,11 @@ test "a required chip that no row can hold takes the optional ones with it" {
   expect found.picture() == ["ccc ##"] and found.hidden == [0, 1]
 }
 
-test "the counter can stand alone, but is never clipped" {
-  expect layout([rigid(5)], Space { width: 2 }, plus).picture() == ["##"]
-  expect layout([rigid(5)], Space { width: 1 }, plus) fails :for_counter
-  expect layout([rigid(1)], Space { width: 1 }, plus).picture() == ["a"]
-}
-
-test "a smaller number is shown where the counter for all the chips would be too wide" {
-  space = Space { width: 2, max_rows: 2 }
-  found = layout(List.filled(10, rigid(2)), space, plus)
-  expect found.picture() == ["aa", "##"] and found.counter?.count == 9
-  expect layout(List.filled(11, rigid(2)), space, plus) fails :for_counter
-}
-
-test "chips aren't hidden out of order, even if only that would make room for the counter" {
-  space = Space { width: 2, max_rows: 2 }
-  expect layout(List.filled(10, rigid(1)) + [rigid(2)], space, plus).picture() == ["ab", "##"]
-  expect layout([rigid(2)] + List.filled(10, rigid(1)), space, plus) fails :for_counter
-}
-
 test "a wide chip that just fits is kept, though hiding it would show more of the later ones" {
   chips = [required(rigid(7)), required(rigid(3)), required(rigid(3))]
   expect layout(chips, Space { width: 10, gap: 1 }, plus).picture() == ["aaaaaaa ##"]
   expect layout([required(rigid(8))] + chips[1..], Space { width: 10, gap: 1 }, plus).picture()
     == ["bbb ccc ##"]
-}
-
-test "the field takes the rest of the last row" {
-  expect layout([rigid(3)], Space { width: 10, gap: 1 }, plus, 2).picture() == ["aaa ______"]
-}
-
-test "the field wraps to a spare row, and otherwise chips are trimmed for it, and then hidden" {
-  chips = [chip(4, 3), chip(5, 3)]
-  space = Space { width: 10, gap: 1 }
-  expect layout(chips, Space { ..space, max_rows: 2 }, plus, 2).picture()
-    == ["aaaa bbbbb", "__________"]
-  expect layout(chips, space, plus, 2).picture() == ["aaa bbb __"]
-  expect layout(chips, space, plus, 3).picture() == ["aaa ## ___"]
-}
-
-test "the counter follows the field to the last row, though it would fit in the row above" {
-  found = layout([rigid(6), rigid(6)], Space { width: 10, max_rows: 2, gap: 1 }, plus, 4)
-  expect found.picture() == ["aaaaaa", "## _______"]
-}
-
-test "with no chips there's only the field, or no row at all" {
-  expect layout([], Space { width: 4 }, plus, 1).picture() == ["____"]
-  expect layout([], Space { width: 4 }, plus).row_count == 0
-}
-
-test "a failure says what there's no room for" {
-  space = Space { width: 5, gap: 1 }
-  expect layout([rigid(9)], space, plus, 6) fails :for_field
-  expect layout([rigid(9)], space, plus, 3) fails :for_counter
-  expect layout([rigid(9)], space, plus, 2).picture() == ["## __"]
-  expect "{TooNarrow.for_field}" == "a row is too narrow for the typing field"
-  expect "{TooNarrow.for_counter}" == "the last row has no room for the counter"
-}
-
-test "the largest widths and row limit don't overflow" {
-  most = Size.largest()
-  space = Space { width: most, max_rows: Int.max_value(), gap: most }
-  found = layout(List.filled(300, chip(most, 0)), space, _ => most, most)
-  expect found.row_count == 301 and found.visible.all(placed => placed.slot.width == most)
-  expect layout([chip(most, 0)], Space { ..space, max_rows: 1 }, _ => most, most) fails :for_counter
-}
-
-test "the counter is measured only for numbers that could be the answer, and once for each" {
-  space = Space { width: 11, gap: 1 }
-  expect measured_counts(List.filled(3, rigid(3)), space) == []
-  expect measured_counts(List.filled(1000, rigid(3)), space) == [999, 997, 998]
 }
 
 test "the view begins at the start, and earlier chips come back once the later ones all show" {
@@ -264,195 +243,7 @@ test "a required chip stays, though it's before the start" {
   expect lay_out([required(rigid(4))] + names(5), start: 6).picture() == ["aaaa eeee ffff ## ___"]
 }
 
-test "the focused chip is trimmed last, and no counter comes to widen it where all the chips fit" {
-  found = lay_out(names(3), start: 2, focus: 1)
-  expect found.picture() == ["aaaa bbbbbbb cccc ___"] and found.start == 2
-  expect lay_out(names(3), start: 2).picture() == ["aaaaa bbbbb ccccc ___"]
-}
-
-test "the other chips share what the focused one leaves, and the longest is trimmed first" {
-  chips = [chip(9, 1), chip(2, 1), chip(8, 1)]
-  expect lay_out(chips, start: 0, focus: 2).picture() == ["aaaaa bb cccccccc ___"]
-}
-
-test "a focus that names no chip is ignored" {
-  focus: Size = each(6, Size.largest())
-  expect lay_out(names(6), start: 2, focus: focus) == lay_out(names(6), start: 2)
-  expect lay_out([], start: 0, focus: 0) == lay_out([], start: 0)
-}
-
-test "the start moves towards the focus only as far as it must" {
-  expect lay_out(names(6), start: 2, focus: 3).summary()
-    == Summary { rows: ["ccccc dddddddd ## ___"], count: 4, start: 2 }
-  expect lay_out(names(6), start: 2, focus: 4).summary()
-    == Summary { rows: ["ddddd eeeeeeee ## ___"], count: 4, start: 3 }
-  expect lay_out(names(6), start: 2, focus: 0).summary()
-    == Summary { rows: ["aaaaaaaa bbbbb ## ___"], count: 4, start: 0 }
-}
-
-test "a start past the end stays there until the focus goes back out of view" {
-  start: Size = each(6, Size.largest())
-  expect lay_out(names(6), start: start, focus: 5).summary()
-    == Summary { rows: ["eeeee ffffffff ## ___"], count: 4, start }
-  expect lay_out(names(6), start: start, focus: 4).summary()
-    == Summary { rows: ["eeeeeeee fffff ## ___"], count: 4, start }
-  expect lay_out(names(6), start: start, focus: 3).summary()
-    == Summary { rows: ["dddddddd eeeee ## ___"], count: 4, start: 3 }
-}
-
-test "a required chip stays beside the focus, and can have the focus without moving the start" {
-  expect lay_out(names(6, required_at: [0]), start: 6, focus: 5).summary()
-    == Summary { rows: ["aaaaa ffffffff ## ___"], count: 4, start: 6 }
-  expect lay_out(names(6, required_at: [0]), start: 6, focus: 0).summary()
-    == Summary { rows: ["aaaaaaaa fffff ## ___"], count: 4, start: 6 }
-}
-
-test "widening hides no required chip where they would all show" {
-  expect lay_out(names(6, required_at: [0, 1]), start: 0, focus: 5).summary()
-    == Summary { rows: ["aaaa bbbb ffff ## ___"], count: 3, start: 5 }
-  expect lay_out(names(6, required_at: [0, 1, 2]), start: 0, focus: 1).summary()
-    == Summary { rows: ["aaaa bbbb cccc ## ___"], count: 3, start: 0 }
-}
-
-test "widening hides more required chips where some are hidden anyway" {
-  expect lay_out(names(6, required_at: [0, 1, 2, 3, 4, 5]), start: 0, focus: 4).summary()
-    == Summary { rows: ["ddddd eeeeeeee ## ___"], count: 4, start: 3 }
-}
-
-test "a focus that would be hidden even with the start at it is ignored" {
-  expect lay_out(names(6, required_at: [0, 1, 2]), start: 0, focus: 5).summary()
-    == Summary { rows: ["aaaa bbbb cccc ## ___"], count: 3, start: 0 }
-}
-
-test "a focus that's ignored isn't widened, though it shows from the given start" {
-  // Two chips have to show for the counter to fit, and from chip 1 the second is too wide.
-  chips = [chip(6, 1), each(chip(6, 1), required(chip(6, 1))), rigid(6)]
-  found = layout(chips, Space { width: 7 }, count => if count == 1 { 1 } else { 9 }, focus: 1)
-  expect found.picture() == ["aaabbb#"]
-}
-
-test "widening can make the counter wider" {
-  expect lay_out(names(12), start: 0).summary()
-    == Summary { rows: ["aaaa bbbb cccc ## ___"], count: 9, start: 0 }
-  expect lay_out(names(12), start: 0, focus: 11).summary()
-    == Summary { rows: ["kkkk llllllll ### ___"], count: 10, start: 10 }
-}
-
-test "a chip stays beside the focus if hiding it would cost more room in the counter" {
-  chips = [chip(30, 4), rigid(1)] + names(9)
-  found = layout(chips, Space { width: 21 }, count => if count < 10 { 2 } else { 4 }, focus: 0)
-  expect found.summary() == Summary { rows: ["aaaaaaaaaaaaaaaaaab##"], count: 9, start: 0 }
-}
-
-test "a start that leaves the focus more than its best width stays, and the chip takes that room" {
-  chips = [rigid(1), chip(20, 3), rigid(7)]
-  widths = [0, 1, 3]
-  space = Space { width: 10 }
-  expect layout(chips, space, n => widths[n], start: 1, focus: 1).summary()
-    == Summary { rows: ["bbbbbbb###"], count: 2, start: 1 }
-  expect layout(chips, space, n => widths[n], start: 0, focus: 1).summary()
-    == Summary { rows: ["abbbbbbbb#"], count: 1, start: 0 }
-}
-
-test "whether the required chips would all show is judged from each start" {
-  // Both show only beside the counter for one chip, so the optional chip has to be the narrow one.
-  wide = required(chip(20, 3))
-  chips = [rigid(1), wide, wide, rigid(5)]
-  widths = [0, 1, 4, 1]
-  space = Space { width: 8 }
-  expect layout(chips, space, n => widths[n]).summary()
-    == Summary { rows: ["abbbccc#"], count: 1, start: 0 }
-  expect layout(chips, space, n => widths[n], focus: 1).summary()
-    == Summary { rows: ["abbbccc#"], count: 1, start: 0 }
-  expect layout(chips, space, n => widths[n], start: 1, focus: 1).summary()
-    == Summary { rows: ["bbbbbbb#"], count: 3, start: 1 }
-}
-
-test "the view follows the arrow keys back through the list, and forward again" {
-  var start: Size = 6, starts = List<Int>()
-  for focus in [5, 4, 3, 2, 1, 0, 1, 2, 3, 4, 5] {
-    found = lay_out(names(6), start: start, focus: focus)
-    expect found.visible.any(placed => placed.index == focus and placed.slot.width == 8)
-    start = found.start
-    starts.push(start)
-  }
-
-  expect starts == [6, 6, 3, 2, 1, 0, 0, 1, 2, 3, 4]
-}
-
-test "the largest widths don't overflow while the focus is followed" {
-  most = Size.largest()
-  space = Space { width: most, max_rows: 3, gap: most }
-  found = layout(List.filled(300, chip(most, 0)), space, _ => most, focus: 299)
-
-  // Two empty chips and the gap between them fill the first row.
-  expect found.start == 297 and found.visible.map(placed => placed.slot.width) == [0, 0, most]
-}
-
-test "the start moves on from where the call would fail" {
-  chips = [rigid(2)] + List.filled(10, rigid(1))
-  space = Space { width: 2, max_rows: 2 }
-  expect layout(chips, space, plus, start: 0) fails :for_counter
-  expect layout(chips, space, plus, start: 0, focus: 2).summary()
-    == Summary { rows: ["bc", "##"], count: 9, start: 1 }
-  expect layout(chips, space, plus, start: 1, focus: 0).summary()
-    == Summary { rows: ["bc", "##"], count: 9, start: 1 }
-}
-
-test "the focus is followed across two rows" {
-  found = lay_out(names(9), two_rows, start: 0, focus: 7)
-  expect found.summary()
-    == Summary { rows: ["ccccc ddddd eeee ffff", "ggggg hhhhhhhh ## ___"], count: 3, start: 2 }
-}
-
-test "a focused chip that's wider than a row gets a whole row" {
-  var chips = names(9)
-  chips[4] = chip(40, 4)
-  found = lay_out(chips, two_rows, start: 0, focus: 4)
-  expect found.summary()
-    == Summary { rows: ["eeeeeeeeeeeeeeeeeeeee", "ffff gggg hhhh ## ___"], count: 5, start: 4 }
-}
-
-test "with a focus, the counter is measured once each for the numbers that could be the answer" {
-  expect measured_counts(names(3), one_row, focus: 2) == []
-  expect measured_counts(names(1000), one_row, focus: 999) == [999, 998, 997, 996]
-}
-
-// A start that was proposed wrongly would only cost time, so the model can't see that.
-test "skipping lands on the first start that gives the focus a width" (seed: u64) {
-  has_limit = each(false, true)
-  keeps_required = each(false, true)
-  var rng = random.new(seed)
-  for _ in 0..10 {
-    space = Space { width: 8 + rng.below(12), max_rows: 1 + rng.below(3), gap: rng.below(2) }
-    required_odds = 1 + rng.below(12)
-    chips = List.filled_by(2 + rng.below(50), _ => Chip {
-      full_width: 20,
-      shortest_width: rng.below(if rng.below(5) == 0 { 22 } else { 2 }),
-      is_required: rng.below(required_odds) == 0,
-    })
-
-    // A limit only shortens the list of counters.
-    most_shown = if has_limit { 1 + rng.below(chips.size - 1) } else { chips.size - 1 }
-    counter_widths = List.filled_by(most_shown, _ => Size(rng.below(space.width * 2)))
-    room = space.width - rng.below(5)
-    field_width: Width? = if rng.below(2) == 0 { Size(rng.below(4)) } else { none }
-    focus = Focus { index: rng.below(chips.size), width: rng.below(space.width) }
-    wanted = Offer { width: focus.width, keeps_required }
-    strip = Strip(focus, keeps_required, chips, room, counter_widths, field_width, space)
-
-    // Going outwards from the focus, this is the last start that was seen to work.
-    for direction in [-1, 1] {
-      var nearest = focus.index, start = focus.index + direction
-      while 0 <= start <= chips.size + 1 {
-        expect strip.next_start(start) == nearest
-        offer = offer_from(start, focus.index, chips, room, counter_widths, field_width, space)
-        if wanted.is_met_by(offer) { nearest = start }
-        start += direction
-      }
-    }
-  }
-}
+// The limit
 
 test "a limit shows fewer chips, and they get the room that's freed" {
   expect lay_out(names(6), limit: 2).summary()
@@ -501,29 +292,9 @@ test "the chips within the limit wrap as usual, and may take fewer rows" {
     == Summary { rows: ["aaaaaaaa ## _________"], count: 8, start: 0 }
 }
 
-test "the start moves when the limit would hide the focused chip" {
-  expect lay_out(names(6), focus: 1, limit: 1).summary()
-    == Summary { rows: ["bbbbbbbb ## _________"], count: 5, start: 1 }
-  expect lay_out(names(6), focus: 1).start == 0
-  expect lay_out(names(9), two_rows, focus: 7, limit: 3).summary()
-    == Summary { rows: ["ffffffff gggggggg", "hhhhhhhh ## _________"], count: 6, start: 5 }
-}
-
-test "the focus is ignored if required chips use up the limit" {
-  expect lay_out(names(6, required_at: [0]), focus: 5, limit: 1).summary()
-    == Summary { rows: ["aaaaaaaa ## _________"], count: 5, start: 0 }
-}
-
 test "the limit can make the counter wider" {
   expect lay_out(names(12), limit: 2).summary()
     == Summary { rows: ["aaaaaa bbbbbb ### ___"], count: 10, start: 0 }
-}
-
-test "the call fails if the counter only fits with more chips than the limit" {
-  space = Space { width: 6, max_rows: 3, gap: 1 }
-  expect layout(names(11), space, plus, 3, limit: 2).summary()
-    == Summary { rows: ["aaaaaa", "bbbbbb", "## ___"], count: 9, start: 0 }
-  expect layout(names(11), space, plus, 3, limit: 1) fails :for_counter
 }
 
 test "fewer chips than the limit show if only their counter fits" {
@@ -533,9 +304,140 @@ test "fewer chips than the limit show if only their counter fits" {
     == Summary { rows: ["aaaa", "####"], count: 4, start: 0 }
 }
 
-test "the counter isn't measured for numbers that the limit rules out" {
-  focus: Size? = each(none, some(999))
-  expect measured_counts(names(1000), one_row, focus: focus, limit: 2) == [999, 998]
+// The focused chip's width
+
+test "the focused chip is trimmed last, and no counter comes to widen it where all the chips fit" {
+  found = lay_out(names(3), start: 2, focus: 1)
+  expect found.picture() == ["aaaa bbbbbbb cccc ___"] and found.start == 2
+  expect lay_out(names(3), start: 2).picture() == ["aaaaa bbbbb ccccc ___"]
+}
+
+test "the other chips share what the focused one leaves, and the longest is trimmed first" {
+  chips = [chip(9, 1), chip(2, 1), chip(8, 1)]
+  expect lay_out(chips, start: 0, focus: 2).picture() == ["aaaaa bb cccccccc ___"]
+}
+
+test "widening can make the counter wider" {
+  expect lay_out(names(12), start: 0).summary()
+    == Summary { rows: ["aaaa bbbb cccc ## ___"], count: 9, start: 0 }
+  expect lay_out(names(12), start: 0, focus: 11).summary()
+    == Summary { rows: ["kkkk llllllll ### ___"], count: 10, start: 10 }
+}
+
+test "a chip stays beside the focus if hiding it would cost more room in the counter" {
+  chips = [chip(30, 4), rigid(1)] + names(9)
+  found = layout(chips, Space { width: 21 }, count => if count < 10 { 2 } else { 4 }, focus: 0)
+  expect found.summary() == Summary { rows: ["aaaaaaaaaaaaaaaaaab##"], count: 9, start: 0 }
+}
+
+test "a start that leaves the focus more than its best width stays, and the chip takes that room" {
+  chips = [rigid(1), chip(20, 3), rigid(7)]
+  widths = [0, 1, 3]
+  space = Space { width: 10 }
+  expect layout(chips, space, n => widths[n], start: 1, focus: 1).summary()
+    == Summary { rows: ["bbbbbbb###"], count: 2, start: 1 }
+  expect layout(chips, space, n => widths[n], start: 0, focus: 1).summary()
+    == Summary { rows: ["abbbbbbbb#"], count: 1, start: 0 }
+}
+
+test "a focused chip that's wider than a row gets a whole row" {
+  var chips = names(9)
+  chips[4] = chip(40, 4)
+  found = lay_out(chips, two_rows, start: 0, focus: 4)
+  expect found.summary()
+    == Summary { rows: ["eeeeeeeeeeeeeeeeeeeee", "ffff gggg hhhh ## ___"], count: 5, start: 4 }
+}
+
+// Moving the start
+
+test "the start moves towards the focus only as far as it must" {
+  expect lay_out(names(6), start: 2, focus: 3).summary()
+    == Summary { rows: ["ccccc dddddddd ## ___"], count: 4, start: 2 }
+  expect lay_out(names(6), start: 2, focus: 4).summary()
+    == Summary { rows: ["ddddd eeeeeeee ## ___"], count: 4, start: 3 }
+  expect lay_out(names(6), start: 2, focus: 0).summary()
+    == Summary { rows: ["aaaaaaaa bbbbb ## ___"], count: 4, start: 0 }
+}
+
+test "a start past the end stays there until the focus goes back out of view" {
+  start: Size = each(6, Size.largest())
+  expect lay_out(names(6), start: start, focus: 5).summary()
+    == Summary { rows: ["eeeee ffffffff ## ___"], count: 4, start }
+  expect lay_out(names(6), start: start, focus: 4).summary()
+    == Summary { rows: ["eeeeeeee fffff ## ___"], count: 4, start }
+  expect lay_out(names(6), start: start, focus: 3).summary()
+    == Summary { rows: ["dddddddd eeeee ## ___"], count: 4, start: 3 }
+}
+
+test "the view follows the arrow keys back through the list, and forward again" {
+  var start: Size = 6, starts = List<Int>()
+  for focus in [5, 4, 3, 2, 1, 0, 1, 2, 3, 4, 5] {
+    found = lay_out(names(6), start: start, focus: focus)
+    expect found.visible.any(placed => placed.index == focus and placed.slot.width == 8)
+    start = found.start
+    starts.push(start)
+  }
+
+  expect starts == [6, 6, 3, 2, 1, 0, 0, 1, 2, 3, 4]
+}
+
+test "the focus is followed across two rows" {
+  found = lay_out(names(9), two_rows, start: 0, focus: 7)
+  expect found.summary()
+    == Summary { rows: ["ccccc ddddd eeee ffff", "ggggg hhhhhhhh ## ___"], count: 3, start: 2 }
+}
+
+test "the start moves when the limit would hide the focused chip" {
+  expect lay_out(names(6), focus: 1, limit: 1).summary()
+    == Summary { rows: ["bbbbbbbb ## _________"], count: 5, start: 1 }
+  expect lay_out(names(6), focus: 1).start == 0
+  expect lay_out(names(9), two_rows, focus: 7, limit: 3).summary()
+    == Summary { rows: ["ffffffff gggggggg", "hhhhhhhh ## _________"], count: 6, start: 5 }
+}
+
+test "the start moves on from where the call would fail" {
+  chips = [rigid(2)] + List.filled(10, rigid(1))
+  space = Space { width: 2, max_rows: 2 }
+  expect layout(chips, space, plus, start: 0) fails :for_counter
+  expect layout(chips, space, plus, start: 0, focus: 2).summary()
+    == Summary { rows: ["bc", "##"], count: 9, start: 1 }
+  expect layout(chips, space, plus, start: 1, focus: 0).summary()
+    == Summary { rows: ["bc", "##"], count: 9, start: 1 }
+}
+
+// The focus and required chips
+
+test "a required chip stays beside the focus, and can have the focus without moving the start" {
+  expect lay_out(names(6, required_at: [0]), start: 6, focus: 5).summary()
+    == Summary { rows: ["aaaaa ffffffff ## ___"], count: 4, start: 6 }
+  expect lay_out(names(6, required_at: [0]), start: 6, focus: 0).summary()
+    == Summary { rows: ["aaaaaaaa fffff ## ___"], count: 4, start: 6 }
+}
+
+test "widening hides no required chip where they would all show" {
+  expect lay_out(names(6, required_at: [0, 1]), start: 0, focus: 5).summary()
+    == Summary { rows: ["aaaa bbbb ffff ## ___"], count: 3, start: 5 }
+  expect lay_out(names(6, required_at: [0, 1, 2]), start: 0, focus: 1).summary()
+    == Summary { rows: ["aaaa bbbb cccc ## ___"], count: 3, start: 0 }
+}
+
+test "widening hides more required chips where some are hidden anyway" {
+  expect lay_out(names(6, required_at: [0, 1, 2, 3, 4, 5]), start: 0, focus: 4).summary()
+    == Summary { rows: ["ddddd eeeeeeee ## ___"], count: 4, start: 3 }
+}
+
+test "whether the required chips would all show is judged from each start" {
+  // Both show only beside the counter for one chip, so the optional chip has to be the narrow one.
+  wide = required(chip(20, 3))
+  chips = [rigid(1), wide, wide, rigid(5)]
+  widths = [0, 1, 4, 1]
+  space = Space { width: 8 }
+  expect layout(chips, space, n => widths[n]).summary()
+    == Summary { rows: ["abbbccc#"], count: 1, start: 0 }
+  expect layout(chips, space, n => widths[n], focus: 1).summary()
+    == Summary { rows: ["abbbccc#"], count: 1, start: 0 }
+  expect layout(chips, space, n => widths[n], start: 1, focus: 1).summary()
+    == Summary { rows: ["bbbbbbb#"], count: 3, start: 1 }
 }
 
 test "the focus hides no required chip that shows without it" {
@@ -579,4 +481,90 @@ test "the focus gets its best width where the given start hides a required chip 
   expected = Summary { rows: ["cccccccccccc", "### ___________"], count: 11, start: 2 }
   expect lay_out(chips, tight_rows, start: each(1, 2), focus: 2).summary() == expected
   expect lay_out(chips, tight_rows, focus: 2, limit: 2).summary() == expected
+}
+
+// A focus that's ignored
+
+test "a focus that names no chip is ignored" {
+  focus: Size = each(6, Size.largest())
+  expect lay_out(names(6), start: 2, focus: focus) == lay_out(names(6), start: 2)
+  expect lay_out([], start: 0, focus: 0) == lay_out([], start: 0)
+}
+
+test "a focus that would be hidden even with the start at it is ignored" {
+  expect lay_out(names(6, required_at: [0, 1, 2]), start: 0, focus: 5).summary()
+    == Summary { rows: ["aaaa bbbb cccc ## ___"], count: 3, start: 0 }
+}
+
+test "the focus is ignored if required chips use up the limit" {
+  expect lay_out(names(6, required_at: [0]), focus: 5, limit: 1).summary()
+    == Summary { rows: ["aaaaaaaa ## _________"], count: 5, start: 0 }
+}
+
+test "a focus that's ignored isn't widened, though it shows from the given start" {
+  // Two chips have to show for the counter to fit, and from chip 1 the second is too wide.
+  chips = [chip(6, 1), each(chip(6, 1), required(chip(6, 1))), rigid(6)]
+  found = layout(chips, Space { width: 7 }, count => if count == 1 { 1 } else { 9 }, focus: 1)
+  expect found.picture() == ["aaabbb#"]
+}
+
+// Failing
+
+test "a failure says what there's no room for" {
+  space = Space { width: 5, gap: 1 }
+  expect layout([rigid(9)], space, plus, 6) fails :for_field
+  expect layout([rigid(9)], space, plus, 3) fails :for_counter
+  expect layout([rigid(9)], space, plus, 2).picture() == ["## __"]
+  expect "{TooNarrow.for_field}" == "a row is too narrow for the typing field"
+  expect "{TooNarrow.for_counter}" == "the last row has no room for the counter"
+}
+
+test "chips aren't hidden out of order, even if only that would make room for the counter" {
+  space = Space { width: 2, max_rows: 2 }
+  expect layout(List.filled(10, rigid(1)) + [rigid(2)], space, plus).picture() == ["ab", "##"]
+  expect layout([rigid(2)] + List.filled(10, rigid(1)), space, plus) fails :for_counter
+}
+
+test "the call fails if the counter only fits with more chips than the limit" {
+  space = Space { width: 6, max_rows: 3, gap: 1 }
+  expect layout(names(11), space, plus, 3, limit: 2).summary()
+    == Summary { rows: ["aaaaaa", "bbbbbb", "## ___"], count: 9, start: 0 }
+  expect layout(names(11), space, plus, 3, limit: 1) fails :for_counter
+}
+
+// Measuring the counter
+
+test "the counter is measured only for numbers that could be the answer, and once for each" {
+  space = Space { width: 11, gap: 1 }
+  expect measured_counts(List.filled(3, rigid(3)), space) == []
+  expect measured_counts(List.filled(1000, rigid(3)), space) == [999, 997, 998]
+}
+
+test "with a focus, the counter is measured once each for the numbers that could be the answer" {
+  expect measured_counts(names(3), one_row, focus: 2) == []
+  expect measured_counts(names(1000), one_row, focus: 999) == [999, 998, 997, 996]
+}
+
+test "the counter isn't measured for numbers that the limit rules out" {
+  focus: Size? = each(none, some(999))
+  expect measured_counts(names(1000), one_row, focus: focus, limit: 2) == [999, 998]
+}
+
+// The largest numbers
+
+test "the largest widths and row limit don't overflow" {
+  most = Size.largest()
+  space = Space { width: most, max_rows: Int.max_value(), gap: most }
+  found = layout(List.filled(300, chip(most, 0)), space, _ => most, most)
+  expect found.row_count == 301 and found.visible.all(placed => placed.slot.width == most)
+  expect layout([chip(most, 0)], Space { ..space, max_rows: 1 }, _ => most, most) fails :for_counter
+}
+
+test "the largest widths don't overflow while the focus is followed" {
+  most = Size.largest()
+  space = Space { width: most, max_rows: 3, gap: most }
+  found = layout(List.filled(300, chip(most, 0)), space, _ => most, focus: 299)
+
+  // Two empty chips and the gap between them fill the first row.
+  expect found.start == 297 and found.visible.map(placed => placed.slot.width) == [0, 0, most]
 }
