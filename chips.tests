@@ -116,6 +116,16 @@ test "a chip whose shortest width is over its full one keeps its full one" {
   expect layout([chip(2, 5), chip(9, 1)], Space { width: 6, gap: 1 }, plus).picture() == ["aa bbb"]
 }
 
+test "an empty chip still takes a gap" {
+  chips = [rigid(4), rigid(0), rigid(4)]
+  whole = layout(chips, Space { width: 10, gap: 1 }, plus)
+  expect whole.picture() == ["aaaa  cccc"]
+    and whole.visible.map(placed => placed.slot.x) == [0, 5, 6]
+
+  found = layout(chips, Space { width: 9, gap: 1 }, plus)
+  expect found.picture() == ["aaaa  ##"] and found.hidden == [2]
+}
+
 // The typing field
 
 test "the field takes the rest of the last row" {
@@ -139,6 +149,21 @@ test "the counter follows the field to the last row, though it would fit in the 
 test "with no chips there's only the field, or no row at all" {
   expect layout([], Space { width: 4 }, plus, 1).picture() == ["____"]
   expect layout([], Space { width: 4 }, plus).row_count == 0
+}
+
+test "a field of 0 is still a field" {
+  space = Space { width: 14, gap: 1 }
+  expect layout(names(3), space, plus).picture() == ["aaaa bbbb cccc"]
+
+  found = layout(names(3), space, plus, field_width: 0)
+  expect found.summary() == Summary { rows: ["aaaaa bbbb ## "], count: 1, start: 0 }
+  expect found.field == Slot { row: 0, x: 14, width: 0 }
+}
+
+test "a field as wide as a row takes the last one, and leaves no room for a counter" {
+  expect layout(names(2), two_rows, plus, field_width: 21).picture()
+    == ["aaaaaaaa bbbbbbbb", "_____________________"]
+  expect layout(names(5), two_rows, plus, field_width: 21) fails :for_counter
 }
 
 // The counter
@@ -348,6 +373,14 @@ test "a focused chip that's wider than a row gets a whole row" {
     == Summary { rows: ["eeeeeeeeeeeeeeeeeeeee", "ffff gggg hhhh ## ___"], count: 5, start: 4 }
 }
 
+test "a long last chip that takes the focus can hide all the others" {
+  chips = names(8) + [chip(20, 4)]
+  expect lay_out(chips, two_rows, start: 9).summary()
+    == Summary { rows: ["ccccc ddddd eeee ffff", "gggg hhhh iiii ## ___"], count: 2, start: 9 }
+  expect lay_out(chips, two_rows, start: 9, focus: 8).summary()
+    == Summary { rows: ["iiiiiiiiiiiiiiiiiiii", "## __________________"], count: 8, start: 9 }
+}
+
 // Moving the start
 
 test "the start moves towards the focus only as far as it must" {
@@ -403,6 +436,15 @@ test "the start moves on from where the call would fail" {
     == Summary { rows: ["bc", "##"], count: 9, start: 1 }
   expect layout(chips, space, plus, start: 1, focus: 0).summary()
     == Summary { rows: ["bc", "##"], count: 9, start: 1 }
+}
+
+test "the arrow keys pass a chip that's too wide" {
+  var chips = names(6)
+  chips[3] = rigid(30)
+  expect lay_out(chips, focus: 3).summary()
+    == Summary { rows: ["aaaa bbbb cccc ## ___"], count: 3, start: 0 }
+  expect lay_out(chips, focus: 4).summary()
+    == Summary { rows: ["ccccc eeeeeeee ## ___"], count: 4, start: 2 }
 }
 
 // The focus and required chips
@@ -483,6 +525,11 @@ test "the focus gets its best width where the given start hides a required chip 
   expect lay_out(chips, tight_rows, focus: 2, limit: 2).summary() == expected
 }
 
+test "a required chip stays within the limit while the focus goes back" {
+  expect lay_out(names(6, required_at: [0]), start: 6, focus: 2, limit: 2).summary()
+    == Summary { rows: ["aaaaa cccccccc ## ___"], count: 4, start: 2 }
+}
+
 // A focus that's ignored
 
 test "a focus that names no chip is ignored" {
@@ -506,6 +553,14 @@ test "a focus that's ignored isn't widened, though it shows from the given start
   chips = [chip(6, 1), each(chip(6, 1), required(chip(6, 1))), rigid(6)]
   found = layout(chips, Space { width: 7 }, count => if count == 1 { 1 } else { 9 }, focus: 1)
   expect found.picture() == ["aaabbb#"]
+}
+
+test "the focus is ignored where only the oldest chip fits in one row, but not in two" {
+  chips = [chip(12, 4)] + List.filled(5, chip(16, 15))
+  expect lay_out(chips, one_row, start: 6, focus: 5).summary()
+    == Summary { rows: ["aaaaaaaaaaaa ## _____"], count: 5, start: 6 }
+  expect lay_out(chips, two_rows, start: 6, focus: 5).summary()
+    == Summary { rows: ["ffffffffffffffff", "## __________________"], count: 5, start: 6 }
 }
 
 // Failing
