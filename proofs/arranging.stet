@@ -1,28 +1,5 @@
 part of chips
 
-// Whether this has each chip's index once, and each chip outlasts those after it.
-spec fn is_keeping_order(order: KeepingOrder, chips: [Chip], space: Space) -> Bool {
-  order.indexes.size == chips.size
-    and (every index in order.indexes { index < chips.size })
-    and (every index in 0..chips.size { order.indexes.has(index) })
-    and every i, index in order.indexes {
-      every j in 0..i {
-        order.indexes[j] != index
-          and outlasts(order.indexes[j], index, chips, order.room, order.start, space)
-      }
-    }
-}
-
-// Whether each visible chip outlasts each hidden one in that order, whatever start the layout
-// names.
-spec fn Layout.follows(self, order: KeepingOrder, chips: [Chip], space: Space) -> Bool {
-  every index in @hidden {
-    every placed in @visible {
-      outlasts(placed.index, index, chips, order.room, order.start, space)
-    }
-  }
-}
-
 // Whether this layout hides in that order, shows at least that many chips, holds the tail and gives
 // the focus its width.
 spec fn Layout.makes_room(
@@ -109,101 +86,6 @@ spec fn Layout.slots(self, indexes: [Size], tail: Tail, space: Space) -> [Slot] 
     }
 }
 
-// A layout that hides in order shows the start of the keeping order.
-proof fn shows_first(layout: Layout, order: KeepingOrder, chips: [Chip], space: Space) {
-  require is_keeping_order(order, chips, space)
-  require layout.accounts_for(chips), layout.follows(order, chips, space)
-
-  claim every at in 0..layout.visible.size { layout.shows(order.indexes[at]) }
-
-  shown = layout.visible.map(placed => placed.index)
-  prove every at in 0..layout.visible.size { layout.shows(order.indexes[at]) } by {
-    if not shown.has(order.indexes[at]) {
-      prove every index in shown { order.indexes.has(index) }
-
-      // Every visible chip outlasts this hidden one, but too few come before it.
-      prove every index in shown { order.indexes[..at].has(index) }
-      pigeonhole(shown, index => index, order.indexes[..at])
-    }
-  }
-}
-
-spec fn Layout.shows_one_in_order(
-  self,
-  chips: [Chip],
-  room: Int,
-  counter_width: Width,
-  space: Space,
-  field_width: Width?,
-) -> Bool {
-  @visible.size == 1
-    and @is_valid(chips, room, space, field_width)
-    and @counter is some(counter)
-    and counter.slot.width == counter_width
-}
-
-// If any chip can show alone, then the first of the keeping order can.
-proof fn first_shows_alone(
-  layout: Layout,
-  chips: [Chip],
-  order: KeepingOrder,
-  counter_width: Width,
-  space: Space,
-  field_width: Width?,
-) {
-  require is_keeping_order(order, chips, space)
-  require order.room
-    == if space.max_rows == 1 and chips.size > 1 {
-      room_left(counter_width, field_width, space) - space.gap
-    } else {
-      Int(space.width)
-    }
-
-  spec is_shown = layout.shows_one(chips, space, field_width)
-    and layout.counter is some(counter)
-    and counter.slot.width >= counter_width
-
-  claim if is_shown {
-    any alone: Layout {
-      alone.start == order.start
-        and alone.shows_one_in_order(chips, order.room, counter_width, space, field_width)
-    }
-  }
-
-  if not is_shown { return }
-  first = order.indexes[0]
-  shown = layout.visible[0].index
-  prove order.indexes.has(shown) and chips[shown].fits_in(order.room)
-
-  width = min(chips[first].full_width, chips[first].shortest_width)
-  row = if space.max_rows == 1 { 0 } else { 1 }
-  x = if space.max_rows == 1 { width + space.gap } else { 0 }
-  field_x = x + counter_width + space.gap
-  alone = Layout {
-    visible: [Placed { index: first, slot: Slot { row: 0, x: 0, width } }],
-    hidden: List.filled_by(chips.size - 1, at => Size(if at < first { at } else { at + 1 })),
-    counter: Counter { count: chips.size - 1, slot: Slot { row, x, width: counter_width } },
-    field: if field_width is none {
-      none
-    } else {
-      Slot { row, x: field_x, width: space.width - field_x }
-    },
-    row_count: row + 1,
-    start: order.start,
-  }
-
-  prove every index in 0..chips.size {
-    index == first or alone.hidden[if index < first { index } else { index - 1 }] == index
-  }
-
-  // So every chip but the first is hidden, and counted.
-  prove alone.accounts_for(chips)
-  prove every index in alone.hidden { order.indexes.has(index) }
-
-  // This is the layout that the claim says exists.
-  prove alone.shows_one_in_order(chips, order.room, counter_width, space, field_width)
-}
-
 spec fn Layout.shows_same_chips(self, other: Layout) -> Bool {
   @visible.size == other.visible.size
     and every at, placed in @visible { placed.index == other.visible[at].index }
@@ -281,4 +163,73 @@ proof fn trims_like_items(
 
   claim layout.trims_longest_first(chips, focus?.index)
     and layout.fills_trimmed_rows(chips, space, field_width)
+}
+
+// Whether nobody who hid the same chips could have made the focused one wider, or been fairer to
+// the rest without making it narrower.
+spec fn Layout.is_fairest(
+  self,
+  chips: [Chip],
+  focus: Size?,
+  field_width: Width?,
+  space: Space,
+) -> Bool {
+  every other: Layout {
+    if other.accounts_for(chips)
+        and other.fits(chips, space, field_width)
+        and other.hidden == @hidden
+        and other.counter?.slot.width == @counter?.slot.width {
+      @matches_focus(other, focus)
+        and if other.matches_focus(self, focus) {
+          not other.is_fairer_than(self) and every floor: Width {
+            if other.spares(chips, floor) { @spares(chips, floor) }
+          }
+        }
+    }
+  }
+}
+
+// That's so if the focused chip took all the width that it could, and then the rest were arranged.
+proof fn fairest_around(
+  layout: Layout,
+  focus: Focus?,
+  chips: [Chip],
+  order: KeepingOrder,
+  shown: Size,
+  tail: Tail,
+  space: Space,
+) {
+  require layout.makes_room(chips, order, shown, tail, focus, space), layout.visible.size == shown
+  require every other: Layout {
+    if focus is some(widest) and other.makes_room(chips, order, shown, tail, none, space) {
+      other.is_within(widest)
+    }
+  }
+
+  require every other: Layout {
+    if other.makes_room(chips, order, shown, tail, focus, space) and other.visible.size == shown {
+      not other.is_fairer_than(layout) and every floor: Width {
+        if other.spares(chips, floor) { layout.spares(chips, floor) }
+      }
+    }
+  }
+
+  claim layout.is_fairest(chips, focus?.index, tail.field_width, space)
+
+  prove every other: Layout {
+    if other.accounts_for(chips) and other.hidden == layout.hidden {
+      every placed in other.visible { layout.shows(placed.index) }
+    }
+  } by {
+    shows_the_rest(layout, other, chips)
+  }
+}
+
+proof fn shows_the_rest(layout: Layout, other: Layout, chips: [Chip]) {
+  require layout.accounts_for(chips), other.accounts_for(chips), other.hidden == layout.hidden
+
+  claim every placed in other.visible { layout.shows(placed.index) }
+
+  shown = other.visible.map(placed => placed.index)
+  prove every placed in other.visible { shown.has(placed.index) and placed.index < chips.size }
 }
