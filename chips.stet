@@ -97,29 +97,21 @@ pub fn layout(
     }
   }
 
-  // Nobody who hid chips in the same order, and kept to the limit, could have succeeded where this
-  // fails.
+  // It fails only if no layout is possible from the given start.
   claim every other: Layout {
-    if other.is_valid(chips, room, space, field_width)
-        and other.keeps_to(limit)
-        and other.start == start
-        and (if other.counter is some(counter) {
-          counter.slot.width >= measure_counter(counter.count)
-        }) {
+    if other.is_possible(chips, room, space, measure_counter, field_width, limit)
+        and other.start == start {
       succeeds
     }
   }
 
-  // Nor could they have hidden fewer, except by taking width from the focused chip.
+  // Nobody could have hidden fewer from the same start, except by taking width from the focused
+  // chip.
   claim every other: Layout {
     if succeeds
-        and other.is_valid(chips, room, space, field_width)
-        and other.keeps_to(limit)
+        and other.is_possible(chips, room, space, measure_counter, field_width, limit)
         and other.start == result.start
-        and other.matches_focus(result, focus)
-        and (if other.counter is some(counter) {
-          counter.slot.width >= measure_counter(counter.count)
-        }) {
+        and other.matches_focus(result, focus) {
       result.hidden.size <= other.hidden.size
     }
   }
@@ -127,10 +119,7 @@ pub fn layout(
   // It never hides every chip, or fails, if anyone could have shown one alone, whichever they
   // chose.
   claim every other: Layout {
-    if other.shows_one(chips, space, field_width)
-        and (if other.counter is some(counter) {
-          counter.slot.width >= measure_counter(counter.count)
-        }) {
+    if other.shows_one(chips, space, field_width) and other.holds_count(measure_counter) {
       succeeds and result.visible.size > 0
     }
   }
@@ -142,8 +131,7 @@ pub fn layout(
     every floor: Width {
       if succeeds
           and other.is_valid(chips, room, space, field_width)
-          and other.hidden == result.hidden
-          and other.counter?.slot.width == result.counter?.slot.width
+          and other.hides_like(result)
           and other.matches_focus(result, focus)
           and other.spares(chips, floor) {
         result.spares(chips, floor)
@@ -156,8 +144,7 @@ pub fn layout(
   claim every other: Layout {
     if succeeds
         and other.is_valid(chips, room, space, field_width)
-        and other.hidden == result.hidden
-        and other.counter?.slot.width == result.counter?.slot.width
+        and other.hides_like(result)
         and other.matches_focus(result, focus) {
       not other.is_fairer_than(result)
     }
@@ -174,17 +161,11 @@ pub fn layout(
   // same chips as this could then have made it wider.
   claim every other: Layout {
     if focus is some(index)
-        and other.is_valid(chips, room, space, field_width)
-        and other.keeps_to(limit)
+        and other.is_possible(chips, room, space, measure_counter, field_width, limit)
         and other.start == index
-        and other.shows(index)
-        and (if other.counter is some(counter) {
-          counter.slot.width >= measure_counter(counter.count)
-        }) {
+        and other.shows(index) {
       succeeds and result.shows(index) and every rival: Layout {
-        if rival.is_valid(chips, room, space, field_width)
-            and rival.hidden == result.hidden
-            and rival.counter?.slot.width == result.counter?.slot.width {
+        if rival.is_valid(chips, room, space, field_width) and rival.hides_like(result) {
           result.matches_focus(rival, focus)
         }
       }
@@ -196,13 +177,9 @@ pub fn layout(
   claim every other: Layout {
     if succeeds
         and result.counter is not none
-        and other.is_valid(chips, room, space, field_width)
-        and other.keeps_to(limit)
+        and other.is_possible(chips, room, space, measure_counter, field_width, limit)
         and focus == other.start
-        and other.keeps_required(chips)
-        and (if other.counter is some(counter) {
-          counter.slot.width >= measure_counter(counter.count)
-        }) {
+        and other.keeps_required(chips) {
       result.matches_focus(other, focus)
     }
   }
@@ -211,14 +188,10 @@ pub fn layout(
   // required chip.
   claim every other: Layout {
     if succeeds
-        and other.is_valid(chips, room, space, field_width)
-        and other.keeps_to(limit)
+        and other.is_possible(chips, room, space, measure_counter, field_width, limit)
         and other.start == start
         and other.keeps_required(chips)
-        and other.matches_focus(result, focus)
-        and (if other.counter is some(counter) {
-          counter.slot.width >= measure_counter(counter.count)
-        }) {
+        and other.matches_focus(result, focus) {
       result.start == start
     }
   }
@@ -227,13 +200,9 @@ pub fn layout(
   // or from the one that's used.
   claim every other: Layout {
     if succeeds
-        and other.is_valid(chips, room, space, field_width)
-        and other.keeps_to(limit)
+        and other.is_possible(chips, room, space, measure_counter, field_width, limit)
         and (other.start == start or other.start == result.start)
-        and other.keeps_required(chips)
-        and (if other.counter is some(counter) {
-          counter.slot.width >= measure_counter(counter.count)
-        }) {
+        and other.keeps_required(chips) {
       result.keeps_required(chips)
     }
   }
@@ -319,12 +288,8 @@ pub fn layout(
   prove every other: Layout {
     if focus is some(index)
         and index < chips.size
-        and other.is_valid(chips, room, space, field_width)
-        and other.keeps_to(limit)
-        and other.visible.size > 0
-        and (if other.counter is some(counter) {
-          counter.slot.width >= measure_counter(counter.count)
-        }) {
+        and other.is_possible(chips, room, space, measure_counter, field_width, limit)
+        and other.visible.size > 0 {
       other.is_option(other.start, chips, room, counter_widths, field_width, space)
     }
   }

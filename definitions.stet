@@ -2,6 +2,20 @@
 
 part of chips
 
+// Whether someone could have given this layout as the answer, from the start that it names. Most of
+// the claims compare the real answer with every such layout.
+pub spec fn Layout.is_possible(
+  self,
+  chips: [Chip],
+  room: Int,
+  space: Space,
+  measure_counter: fn(Size) -> Width,
+  field_width: Width?,
+  limit: Limit?,
+) -> Bool {
+  @is_valid(chips, room, space, field_width) and @keeps_to(limit) and @holds_count(measure_counter)
+}
+
 // Whether the layout keeps the basic rules. It may hide or trim more than it needs to, and its
 // counter may have any width.
 pub spec fn Layout.is_valid(
@@ -52,6 +66,16 @@ pub spec fn Layout.keeps_required(self, chips: [Chip]) -> Bool {
 // No more chips than the limit show beside the counter.
 pub spec fn Layout.keeps_to(self, limit: Limit?) -> Bool {
   if limit is some(most) and @counter is not none { @visible.size <= most }
+}
+
+// If there's a counter, it's wide enough for its number.
+pub spec fn Layout.holds_count(self, measure_counter: fn(Size) -> Width) -> Bool {
+  if @counter is some(counter) { counter.slot.width >= measure_counter(counter.count) }
+}
+
+// Whether both hide the same chips, behind counters of the same width.
+pub spec fn Layout.hides_like(self, other: Layout) -> Bool {
+  @hidden == other.hidden and @counter?.slot.width == other.counter?.slot.width
 }
 
 pub spec fn Layout.shows(self, index: Size) -> Bool {

@@ -177,8 +177,7 @@ spec fn Layout.is_fairest(
   every other: Layout {
     if other.accounts_for(chips)
         and other.fits(chips, space, field_width)
-        and other.hidden == @hidden
-        and other.counter?.slot.width == @counter?.slot.width {
+        and other.hides_like(self) {
       @matches_focus(other, focus)
         and if other.matches_focus(self, focus) {
           not other.is_fairer_than(self) and every floor: Width {
