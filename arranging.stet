@@ -91,17 +91,6 @@ fn arrange(
     }
   }
 
-  claim every other: Layout {
-    every floor: Width {
-      if result is some(found)
-          and other.makes_room(chips, order, shown, tail, focus, space)
-          and other.visible.size == shown
-          and other.spares(chips, floor) {
-        found.spares(chips, floor)
-      }
-    }
-  }
-
   claim if shown == 0 and result is none {
     tail.width(space.gap) is some(width) and width > space.width
   }

@@ -124,9 +124,19 @@ pub fn layout(
     }
   }
 
-  // Nobody who hid the same chips could have left more of the one that's trimmed the shortest. So
-  // short chips are trimmed only if trimming longer ones isn't enough, and none is if all can be
-  // whole.
+  // Nobody who hid the same chips could have made one wider by trimming only longer ones, in any
+  // row.
+  claim every other: Layout {
+    if succeeds
+        and other.is_valid(chips, room, space, field_width)
+        and other.hides_like(result)
+        and other.matches_focus(result, focus) {
+      not other.is_fairer_than(result)
+    }
+  }
+
+  // So they couldn't have left more of the one that's trimmed the shortest. Short chips are trimmed
+  // only if trimming longer ones isn't enough, and none is if all can be whole.
   claim every other: Layout {
     every floor: Width {
       if succeeds
@@ -137,17 +147,8 @@ pub fn layout(
         result.spares(chips, floor)
       }
     }
-  }
-
-  // Nobody who hid the same chips could have made one wider by trimming only longer ones, in any
-  // row.
-  claim every other: Layout {
-    if succeeds
-        and other.is_valid(chips, room, space, field_width)
-        and other.hides_like(result)
-        and other.matches_focus(result, focus) {
-      not other.is_fairer_than(result)
-    }
+  } by {
+    fairer_or_spares(result, other, floor, chips, field_width, space)
   }
 
   // The start moves only towards a focused chip, which then shows.

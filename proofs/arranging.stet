@@ -179,11 +179,7 @@ spec fn Layout.is_fairest(
         and other.fits(chips, space, field_width)
         and other.hides_like(self) {
       @matches_focus(other, focus)
-        and if other.matches_focus(self, focus) {
-          not other.is_fairer_than(self) and every floor: Width {
-            if other.spares(chips, floor) { @spares(chips, floor) }
-          }
-        }
+        and if other.matches_focus(self, focus) { not other.is_fairer_than(self) }
     }
   }
 }
@@ -207,9 +203,7 @@ proof fn fairest_around(
 
   require every other: Layout {
     if other.makes_room(chips, order, shown, tail, focus, space) and other.visible.size == shown {
-      not other.is_fairer_than(layout) and every floor: Width {
-        if other.spares(chips, floor) { layout.spares(chips, floor) }
-      }
+      not other.is_fairer_than(layout)
     }
   }
 
@@ -231,4 +225,27 @@ proof fn shows_the_rest(layout: Layout, other: Layout, chips: [Chip]) {
 
   shown = other.visible.map(placed => placed.index)
   prove every placed in other.visible { shown.has(placed.index) and placed.index < chips.size }
+}
+
+// If a chip is trimmed below the floor, a layout of the same chips that trims none that far is
+// fairer to it.
+proof fn fairer_or_spares(
+  layout: Layout,
+  other: Layout,
+  floor: Width,
+  chips: [Chip],
+  field_width: Width?,
+  space: Space,
+) {
+  require layout.accounts_for(chips), layout.fits(chips, space, field_width)
+  require other.accounts_for(chips), other.hidden == layout.hidden, other.spares(chips, floor)
+
+  claim other.is_fairer_than(layout) or layout.spares(chips, floor)
+
+  shows_the_rest(layout, other, chips)
+  same_indexes(
+    other.visible.map(placed => placed.index),
+    layout.visible.map(placed => placed.index),
+    chips.size,
+  )
 }
