@@ -4,7 +4,7 @@ pub module
 
 import ./rows { Item, comes_before, ends_row, is_fairer_to, is_inside, is_wrapping }
 
-part hiding, arranging, focus, skipping, definitions
+part scene, hiding, arranging, focus, skipping, definitions
 part proofs/hiding, proofs/arranging, proofs/focus
 
 must not panic
@@ -237,36 +237,18 @@ pub fn layout(
     return found
   }
 
-  // The counter is measured in advance for one visible chip, or for every number that could show if
-  // there's a focus to follow.
-  most_shown = if chips.size <= 1 {
-    0
-  } else if focused is none {
-    1
-  } else {
-    most_visible(chips, space).clamp(1, most_allowed(chips, limit))
-  }
-
-  counter_widths = List.filled_by(most_shown, at => measure_counter(chips.size - 1 - at))
-
-  // In a single row, a chip has to fit beside the field and the counter for all the other chips.
-  lone_width: Width = counter_widths.first() else 0
-  lone_room = if space.max_rows == 1 and chips.size > 1 {
-    space.width - (space.gap + lone_width + field_span(field_width, space))
-  } else {
-    Int(space.width)
-  }
-
+  scene = Scene(chips, space, measure_counter, field_width, focused?.index, limit)
+  spec lone_width: Width = scene.counter_widths.first() else 0
   view = if focused is some(named) {
-    follow_focus(named.index, start, chips, lone_room, counter_widths, field_width, space)
+    scene.follow_focus(named.index, start)
   } else {
     View { start, focus: none }
   }
 
-  order = if lone_room == any_order.room and view.start == any_order.start {
+  order = if scene.room == any_order.room and view.start == any_order.start {
     any_order
   } else {
-    keeping_order(chips, lone_room, view.start, space)
+    keeping_order(chips, scene.room, view.start, space)
   }
 
   prove every other: Layout {
@@ -282,16 +264,14 @@ pub fn layout(
     first_shows_alone(other, chips, order, lone_width, space, field_width)
   }
 
-  found = hide_fewest(
-    chips, order, limit, view.focus, counter_widths, measure_counter, field_width, space,
-  ) else fail :for_counter
+  found = scene.hide_fewest(order, view.focus, limit, measure_counter) else fail :for_counter
   prove if view.focus is some(best) { found.shows(best.index) }
   prove every other: Layout {
     if focus is some(index)
         and index < chips.size
         and other.is_possible(chips, room, space, measure_counter, field_width, limit)
         and other.visible.size > 0 {
-      other.is_option(other.start, chips, room, counter_widths, field_width, space)
+      other.is_option(other.start, scene)
     }
   }
 

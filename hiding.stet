@@ -30,23 +30,22 @@ fn Chip.rank(self, room: Int, space: Space) -> (Bool, Bool, Bool) {
 }
 
 // Lays out as many chips as fit beside their counter, up to the limit, given that they don't all
-// fit without one. `counter_widths` has those that were already measured, from one visible chip up.
-fn hide_fewest(
-  chips: [Chip],
+// fit without one. It measures only the counters that the scene doesn't have.
+fn Scene.hide_fewest(
+  self,
   order: KeepingOrder,
-  limit: Limit?,
   focus: Focus?,
-  counter_widths: [Width],
+  limit: Limit?,
   measure_counter: fn(Size) -> Width,
-  field_width: Width?,
-  space: Space,
 ) -> Layout? {
-  proved require is_keeping_order(order, chips, space), is_focus(focus, chips)
-  proved require 0 <= counter_widths.size < chips.size,
-    if field_width is some(width) { width <= space.width }
-  proved require every at, width in counter_widths { width == measure_counter(chips.size - 1 - at) }
+  proved require is_keeping_order(order, @chips, @space), is_focus(focus, @chips)
+  proved require if @field_width is some(width) { width <= @space.width }
+  proved require every at, width in @counter_widths {
+    width == measure_counter(@chips.size - 1 - at)
+  }
+
   proved require every other: Layout {
-    if other.is_valid(chips, order.room, space, field_width) { other.counter is not none }
+    if other.is_valid(@chips, order.room, @space, @field_width) { other.counter is not none }
   }
 
   claim if result is some(found) {
@@ -54,43 +53,40 @@ fn hide_fewest(
       and counter.slot.width == measure_counter(counter.count)
       and found.keeps_to(limit)
       and found.is_arranged(
-        chips,
+        @chips,
         order,
         found.visible.size,
-        Tail { counter_width: counter.slot.width, field_width },
+        @tail(counter.slot.width),
         focus,
-        space,
+        @space,
       )
-      and found.is_fairest(chips, focus?.index, field_width, space)
+      and found.is_fairest(@chips, focus?.index, @field_width, @space)
   }
 
   claim every other: Layout {
-    if other.is_valid(chips, order.room, space, field_width)
+    if other.is_possible(@chips, order.room, @space, measure_counter, @field_width, limit)
         and other.start == order.start
-        and other.keeps_to(limit)
-        and other.gives(focus)
-        and other.counter is some(counter)
-        and counter.slot.width >= measure_counter(counter.count) {
-      result is some(found) and found.shows_as_much(other, chips)
+        and other.gives(focus) {
+      result is some(found) and found.shows_as_much(other, @chips)
     }
   }
 
   claim if result is none {
-    not tail_fits(measure_counter(chips.size), field_width, space)
+    not tail_fits(measure_counter(@chips.size), @field_width, @space)
   }
 
   // A larger number can have a narrower counter, so a binary search could miss the best layout.
   // Instead each miss rules out what it can: `too_many` chips or more don't fit beside a counter
   // that's at least `missed_width` wide.
-  no_counter = Tail { counter_width: none, field_width }
+  no_counter = @tail(none)
   var too_many =
-    first_misfit(chips, order, most_allowed(chips, limit) + 1, no_counter, focus, space)
+    first_misfit(@chips, order, most_allowed(@chips, limit) + 1, no_counter, focus, @space)
   var missed_width = 0
   for shown in reverse 0..too_many {
-    invariant too_many > 0 or not tail_fits(missed_width, field_width, space)
-    invariant shown > 0 or not tail_fits(measure_counter(chips.size), field_width, space)
+    invariant too_many > 0 or not tail_fits(missed_width, @field_width, @space)
+    invariant shown > 0 or not tail_fits(measure_counter(@chips.size), @field_width, @space)
     invariant every other: Layout {
-      if other.is_valid(chips, order.room, space, field_width)
+      if other.is_valid(@chips, order.room, @space, @field_width)
           and other.start == order.start
           and other.keeps_to(limit)
           and other.gives(focus)
@@ -100,33 +96,30 @@ fn hide_fewest(
       }
     }
 
-    counter_width = counter_widths.get(shown - 1) else measure_counter(chips.size - shown)
+    counter_width = @counter_widths.get(shown - 1) else measure_counter(@chips.size - shown)
     if shown >= too_many and counter_width >= missed_width { continue }
 
-    tail = Tail { counter_width, field_width }
-    if arrange_around(focus, chips, order, shown, tail, space) is some(found) {
+    tail = @tail(counter_width)
+    if arrange_around(focus, @chips, order, shown, tail, @space) is some(found) {
       prove every other: Layout {
-        if other.is_valid(chips, order.room, space, field_width)
+        if other.is_valid(@chips, order.room, @space, @field_width)
             and other.start == order.start
             and other.visible.size <= shown {
-          found.shows_as_much(other, chips)
+          found.shows_as_much(other, @chips)
         }
       } by {
-        shows_as_much(found, other, order, chips, space)
+        shows_as_much(found, other, order, @chips, @space)
       }
 
       return found
     }
 
-    too_many = first_misfit(chips, order, shown, tail, focus, space)
+    too_many = first_misfit(@chips, order, shown, tail, focus, @space)
     missed_width = counter_width
   }
 
   none
 }
-
-// The most chips that may show beside a counter, which has to count at least one.
-fn most_allowed(chips: [Chip], limit: Limit?) -> Int { min(chips.size - 1, limit else chips.size) }
 
 // Returns the fewest chips of the keeping order that don't fit before the tail, or `shown` if every
 // smaller number does.

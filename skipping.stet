@@ -24,62 +24,46 @@ type Tier { members: List<Member>, ahead: List<Span>, all: List<Span> }
 // shortest. For each counter, `next_narrower` has the position of the next that's narrower, or else
 // the number of counters. With `keeps_required`, a start that hides a required chip is of no use.
 type Strip {
+  scene: read Scene,
   tiers: List<Tier>,
   unwidened: List<Tier>,
   required_count: Size,
   keeps_required: Bool,
   focus: Size,
-  counter_widths: [Width],
   next_narrower: List<Size>,
-  field_width: Width?,
-  space: Space,
-} where next_narrower.size == counter_widths.size and every at, next in next_narrower { next > at }
+}
+  where next_narrower.size == scene.counter_widths.size
+    and every at, next in next_narrower { next > at }
 
 // A window that begins where it would from one start, and ends where it would from another. For a
 // run of starts, that can be what their windows all share, or all that they cover.
 type Window { begins_as: Size, ends_as: Size }
 
-fn Strip.new(
-  focus: Focus,
-  keeps_required: Bool,
-  chips: [Chip],
-  room: Int,
-  counter_widths: [Width],
-  field_width: Width?,
-  space: Space,
-) -> Strip {
-  ranks = Set.of(chips.map(chip => chip.rank(room, space))).keys()
+fn Strip.new(scene: Scene, focus: Focus, keeps_required: Bool) -> Strip {
+  ranks = Set.of(scene.chips.map(chip => chip.rank(scene.room, scene.space))).keys()
   Strip {
-    tiers: ranks.map(rank => Tier(rank, focus, chips, room, space)),
-    unwidened: ranks.map(rank => Tier(rank, none, chips, room, space)),
-    required_count: chips.count(chip => chip.is_required),
+    scene,
+    tiers: ranks.map(rank => Tier(scene, rank, focus)),
+    unwidened: ranks.map(rank => Tier(scene, rank, none)),
+    required_count: scene.chips.count(chip => chip.is_required),
     keeps_required,
     focus: focus.index,
-    counter_widths,
-    next_narrower: next_narrower(counter_widths),
-    field_width,
-    space,
+    next_narrower: next_narrower(scene.counter_widths),
   }
 }
 
-fn Tier.new(
-  rank: (Bool, Bool, Bool),
-  focus: Focus?,
-  chips: [Chip],
-  room: Int,
-  space: Space,
-) -> Tier {
+fn Tier.new(scene: Scene, rank: (Bool, Bool, Bool), focus: Focus?) -> Tier {
   var members = List<Member>(), ahead: List<Span> = [0], all: List<Span> = [0]
   var ahead_span: Span = 0, all_span: Span = 0
-  for index, chip in chips {
+  for index, chip in scene.chips {
     // This is why the sums fit in a Span.
     invariant ahead_span <= all_span <= i128(index) * (1 << 57)
 
-    if chip.rank(room, space) > rank { continue }
-    span = chip.item(least_width(focus, index)).shortest + space.gap
+    if chip.rank(scene.room, scene.space) > rank { continue }
+    span = chip.item(least_width(focus, index)).shortest + scene.space.gap
     all_span += span
     all.push(all_span)
-    if chip.rank(room, space) == rank {
+    if chip.rank(scene.room, scene.space) == rank {
       members.push(Member { index, ahead_count: ahead.size - 1 })
     } else {
       ahead_span += span
@@ -165,12 +149,12 @@ fn Strip.can_fit(self, fewest: Int, tiers: [Tier], window: Window) -> Bool {
   proved require fewest >= 1
 
   // More chips never leave more room, so only a narrower counter can help.
-  var at = fewest - 1, room = i128(@space.width)
-  while at < @counter_widths.size and room >= 0 {
-    decreases @counter_widths.size - min(at, @counter_widths.size)
+  var at = fewest - 1, room = i128(@scene.space.width)
+  while at < @scene.counter_widths.size and room >= 0 {
+    decreases @scene.counter_widths.size - min(at, @scene.counter_widths.size)
 
-    if @counter_widths[at] <= room { room = @counter_room(at + 1, tiers, window) }
-    if @counter_widths[at] <= room { return true }
+    if @scene.counter_widths[at] <= room { room = @counter_room(at + 1, tiers, window) }
+    if @scene.counter_widths[at] <= room { return true }
     at = @next_narrower[at]
   }
 
@@ -190,10 +174,10 @@ fn Strip.counter_room(self, shown: Size, tiers: [Tier], window: Window) -> i128 
   if tier.find(@focus) is some(at) { end = max(end, at + 1) }
 
   // Each row takes as many chips as keep its span within the limit.
-  limit = @space.width + @space.gap
+  limit = @scene.space.width + @scene.space.gap
   visible_count = tier.ahead_count() + end - begin
   total = tier.span(visible_count, begin, end)
-  var done: i128 = 0, rows_left = @space.max_rows - 1
+  var done: i128 = 0, rows_left = @scene.space.max_rows - 1
   while total - done > limit {
     decreases rows_left
 
@@ -206,7 +190,7 @@ fn Strip.counter_room(self, shown: Size, tiers: [Tier], window: Window) -> i128 
   }
 
   used: i128 = if rows_left == 0 { total - done } else { 0 }
-  @space.width - field_span(@field_width, @space) - used
+  @scene.space.width - field_span(@scene.field_width, @scene.space) - used
 }
 
 // The span of the first `count` visible chips, when the members from `begin` up to `end` show.

@@ -21,14 +21,15 @@ test "skipping lands on the first start that gives the focus a width" (seed: u64
     field_width: Width? = if rng.below(2) == 0 { Size(rng.below(4)) } else { none }
     focus = Focus { index: rng.below(chips.size), width: rng.below(space.width) }
     wanted = Offer { width: focus.width, keeps_required }
-    strip = Strip(focus, keeps_required, chips, room, counter_widths, field_width, space)
+    scene = Scene { chips, space, field_width, room, counter_widths }
+    strip = Strip(scene, focus, keeps_required)
 
     // Going outwards from the focus, this is the last start that was seen to work.
     for direction in [-1, 1] {
       var nearest = focus.index, start = focus.index + direction
       while 0 <= start <= chips.size + 1 {
         expect strip.next_start(start) == nearest
-        offer = offer_from(start, focus.index, chips, room, counter_widths, field_width, space)
+        offer = scene.offer_from(start, focus.index)
         if wanted.is_met_by(offer) { nearest = start }
         start += direction
       }

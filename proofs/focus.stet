@@ -1,20 +1,12 @@
 part of chips
 
 // Whether this is a layout from that start, with a counter as wide as one that was measured.
-spec fn Layout.is_option(
-  self,
-  start: Size,
-  chips: [Chip],
-  room: Int,
-  counter_widths: [Width],
-  field_width: Width?,
-  space: Space,
-) -> Bool {
+spec fn Layout.is_option(self, start: Size, scene: Scene) -> Bool {
   @start == start
-    and @is_valid(chips, room, space, field_width)
-    and 1 <= @visible.size <= counter_widths.size
+    and @is_valid(scene.chips, scene.room, scene.space, scene.field_width)
+    and 1 <= @visible.size <= scene.counter_widths.size
     and @counter is some(counter)
-    and counter.slot.width >= counter_widths[@visible.size - 1]
+    and counter.slot.width >= scene.counter_widths[@visible.size - 1]
 }
 
 // A proof can only use a call that's known to return. `arrange` is, while some chip is hidden,
@@ -37,36 +29,26 @@ fn arrange_some(
 }
 
 // Where there's room for some chips, there's a layout that shows them.
-proof fn room_has_option(
-  shown: Size,
-  focus: Focus,
-  chips: [Chip],
-  order: KeepingOrder,
-  counter_widths: [Width],
-  field_width: Width?,
-  space: Space,
-) {
-  require is_keeping_order(order, chips, space), is_focus(focus, chips)
-  require 1 <= shown <= counter_widths.size < chips.size
+proof fn room_has_option(shown: Size, focus: Focus, order: KeepingOrder, scene: Scene) {
+  require is_keeping_order(order, scene.chips, scene.space), order.room == scene.room
+  require is_focus(focus, scene.chips), 1 <= shown <= scene.counter_widths.size
   require has_room(
-    chips,
+    scene.chips,
     order,
     shown,
-    Tail { counter_width: counter_widths[shown - 1], field_width },
+    scene.tail(scene.counter_widths[shown - 1]),
     focus,
-    space,
+    scene.space,
   )
 
   claim any other: Layout {
-    other.is_option(order.start, chips, order.room, counter_widths, field_width, space)
-      and other.visible.size == shown
-      and other.gives(focus)
+    other.is_option(order.start, scene) and other.visible.size == shown and other.gives(focus)
   }
 
-  tail = Tail { counter_width: counter_widths[shown - 1], field_width }
-  found = arrange_some(chips, order, shown, tail, focus, space)
+  tail = scene.tail(scene.counter_widths[shown - 1])
+  found = arrange_some(scene.chips, order, shown, tail, focus, scene.space)
   prove found is some(other)
-    and other.is_option(order.start, chips, order.room, counter_widths, field_width, space)
+    and other.is_option(order.start, scene)
     and other.visible.size == shown
     and other.gives(focus)
 }
