@@ -10,6 +10,16 @@ type View { start: Size, focus: Focus? }
 // shows with it.
 type Offer { width: Width, keeps_required: Bool }
 
+// What's wanted of a start: that it gives the focus its width, and perhaps that every required chip
+// shows too.
+type Goal { focus: Focus, needs_required: Bool }
+
+fn Goal.is_met_by(self, offer: Offer?) -> Bool {
+  offer is some(Offer { width, keeps_required })
+    and width >= @focus.width
+    and (keeps_required or not @needs_required)
+}
+
 // Moves the start towards the chip at `index`, until that can show at its best width. If the
 // required chips all show from the given start, they have to from the new one too, or else it
 // stays.
@@ -33,31 +43,36 @@ fn Scene.follow_focus(self, index: Size, start: Size) -> View {
   }
 
   claim min(start, index) <= result.start <= max(start, index) and is_focus(result.focus, @chips)
-  claim if result.focus is some(best) {
-    best.index == index and any other: Layout {
-      other.is_option(result.start, self) and other.shows(index) and other.gives(best)
+
+  // Some layout from the new start gives the focus that width.
+  claim if result.focus is some(focus) {
+    focus.index == index and any other: Layout {
+      other.is_option(result.start, self) and other.shows(index) and other.gives(focus)
     }
   } else {
     result.start == start
   }
 
+  // One of those shows every required chip, if that can be done from either start.
   claim every rival: Layout {
-    if result.focus is some(best)
+    if result.focus is some(focus)
         and (rival.start == start or rival.start == result.start)
         and rival.is_option(rival.start, self)
         and rival.keeps_required(@chips) {
       any other: Layout {
-        other.is_option(result.start, self) and other.keeps_required(@chips) and other.gives(best)
+        other.is_option(result.start, self) and other.keeps_required(@chips) and other.gives(focus)
       }
     }
   }
 
+  // Nobody could do better with the start at the focus, short of hiding a required chip.
   claim every other: Layout {
     if other.is_option(index, self) and other.shows(index) {
-      result.focus is some(best) and if other.keeps_required(@chips) { other.is_within(best) }
+      result.focus is some(focus) and if other.keeps_required(@chips) { other.is_within(focus) }
     }
   }
 
+  // The start stays if anyone could do as well from there, with every required chip showing.
   claim every other: Layout {
     if other.is_option(start, self)
         and other.shows(index)
@@ -72,26 +87,33 @@ fn Scene.follow_focus(self, index: Size, start: Size) -> View {
   if start == index { return View { start, focus } }
 
   given = @offer_from(start, index)
-  wanted = Offer { ..best, keeps_required: given?.keeps_required else false }
-  var moved = start, offer = given
-  while moved != index and not wanted.is_met_by(offer) {
-    decreases max(index - moved, moved - index)
-
-    strip = Strip(self, focus, wanted.keeps_required)
-    moved = strip.next_start(moved)
-    offer = if moved == index { best } else { @offer_from(moved, index) }
+  goal = Goal { focus, needs_required: given?.keeps_required else false }
+  if not goal.is_met_by(given) and @start_for(goal, start, best) is some(moved) {
+    return View { start: moved, focus }
   }
 
-  // No start gives the best width without hiding a required chip, so the given one stays.
-  if not wanted.is_met_by(offer) and given is some(Offer { width, .. }) {
-    return View { start, focus: Focus { index, width } }
-  }
-
-  View { start: moved, focus }
+  // The start stays, since it meets the goal or no other does. The chip gets what's offered there.
+  offer = given else panic("the focus's own start meets a goal that needs no required chips")
+  View { start, focus: Focus { index, width: min(offer.width, best.width) } }
 }
 
-fn Offer.is_met_by(self, other: Offer?) -> Bool {
-  other is some(offer) and offer.width >= @width and (offer.keeps_required or not @keeps_required)
+// Returns the first start after this one, up to the focus's own, that meets the goal. `best` is the
+// offer from the focus's own.
+fn Scene.start_for(self, goal: Goal, start: Size, best: Offer) -> Size? {
+  proved require goal.focus.index < @chips.size, start != goal.focus.index
+
+  // Nothing is proved of the starts that a strip proposes, so each is checked before it's used.
+  index = goal.focus.index
+  strip = Strip(self, goal)
+  var moved = strip.next_start(start)
+  while moved != index {
+    decreases max(index - moved, moved - index)
+
+    if goal.is_met_by(@offer_from(moved, index)) { return moved }
+    moved = strip.next_start(moved)
+  }
+
+  if goal.is_met_by(best) { index } else { none }
 }
 
 // Returns the most width that hiding from this start can give the chip at `index`, or none if it

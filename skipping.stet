@@ -20,16 +20,15 @@ type Tier { members: List<Member>, ahead: List<Span>, all: List<Span> }
     and all.size == ahead.size + members.size
     and every member in members { member.ahead_count < ahead.size }
 
-// `tiers` has the focused chip at the width that it should get, and `unwidened` has it at its
+// `tiers` has the focused chip at the goal's width, and `unwidened` has it at its
 // shortest. For each counter, `next_narrower` has the position of the next that's narrower, or else
-// the number of counters. With `keeps_required`, a start that hides a required chip is of no use.
+// the number of counters.
 type Strip {
   scene: read Scene,
+  goal: Goal,
   tiers: List<Tier>,
   unwidened: List<Tier>,
   required_count: Size,
-  keeps_required: Bool,
-  focus: Size,
   next_narrower: List<Size>,
 }
   where next_narrower.size == scene.counter_widths.size
@@ -39,15 +38,14 @@ type Strip {
 // run of starts, that can be what their windows all share, or all that they cover.
 type Window { begins_as: Size, ends_as: Size }
 
-fn Strip.new(scene: Scene, focus: Focus, keeps_required: Bool) -> Strip {
+fn Strip.new(scene: Scene, goal: Goal) -> Strip {
   ranks = Set.of(scene.chips.map(chip => chip.rank(scene.room, scene.space))).keys()
   Strip {
     scene,
-    tiers: ranks.map(rank => Tier(scene, rank, focus)),
+    goal,
+    tiers: ranks.map(rank => Tier(scene, rank, goal.focus)),
     unwidened: ranks.map(rank => Tier(scene, rank, none)),
     required_count: scene.chips.count(chip => chip.is_required),
-    keeps_required,
-    focus: focus.index,
     next_narrower: next_narrower(scene.counter_widths),
   }
 }
@@ -92,22 +90,24 @@ fn next_narrower(widths: [Width]) -> List<Size> {
   found
 }
 
-// Returns the first start after this one, on the way to the focus, that can give it its width. That
-// is the focus's own position if no other can.
+// Returns the first start after this one, on the way to the focus, that meets the goal. That is the
+// focus's own position if no other does.
 fn Strip.next_start(self, start: Size) -> Size {
-  proved require start != @focus
+  proved require start != @goal.focus.index
 
-  claim result != start and min(start, @focus) <= result <= max(start, @focus)
+  claim result != start and min(start, @goal.focus.index) <= result <= max(start, @goal.focus.index)
+
+  focus = @goal.focus.index
 
   // `left` starts are still to be tried, and the `run` that are farthest from the focus come next.
-  distance = max(@focus - start, start - @focus)
+  distance = max(focus - start, start - focus)
   var left = distance - 1, run = 1
   while left > 0 {
     decreases (left, run)
 
     run = min(run, left)
-    low: Size = if start < @focus { @focus - left } else { @focus + left - run + 1 }
-    if not @could_show(low, low + run - 1) {
+    low: Size = if start < focus { focus - left } else { focus + left - run + 1 }
+    if not @could_meet_goal(low, low + run - 1) {
       left -= run
       run *= 2
     } else if run > 1 {
@@ -117,26 +117,26 @@ fn Strip.next_start(self, start: Size) -> Size {
     }
   }
 
-  @focus
+  focus
 }
 
-// Returns false only if no start from low to high can give the focus its width. For a single start,
-// the answer is exact.
-fn Strip.could_show(self, low: Size, high: Size) -> Bool {
+// Returns false only if no start from low to high meets the goal. For a single start, the answer is
+// exact.
+fn Strip.could_meet_goal(self, low: Size, high: Size) -> Bool {
   // It takes at least this many chips to reach the focus.
   var fewest = 1
   for tier in @tiers {
-    if tier.find(@focus) is some(at) {
+    if tier.find(@goal.focus.index) is some(at) {
       passed = tier.position(high)
       fewest = tier.ahead_count()
         + if passed <= at { at + 1 - passed } else { tier.members.size - at }
     }
   }
 
-  // Even without `keeps_required`, the required chips have to show if they can from each of these
-  // starts.
+  // Even if the goal doesn't need the required chips, they have to show if they can from each of
+  // these starts.
   if fewest < @required_count
-      and (@keeps_required
+      and (@goal.needs_required
         or @can_fit(@required_count, @unwidened, Window { begins_as: low, ends_as: high })) {
     fewest = @required_count
   }
@@ -171,7 +171,7 @@ fn Strip.counter_room(self, shown: Size, tiers: [Tier], window: Window) -> i128 
   var end = (tier.position(window.ends_as) + count).clamp(begin, tier.members.size)
 
   // Only a window that reaches the focus is of any use.
-  if tier.find(@focus) is some(at) { end = max(end, at + 1) }
+  if tier.find(@goal.focus.index) is some(at) { end = max(end, at + 1) }
 
   // Each row takes as many chips as keep its span within the limit.
   limit = @scene.space.width + @scene.space.gap

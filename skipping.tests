@@ -3,7 +3,7 @@ import random
 // A start that was proposed wrongly would only cost time, so the model can't see that.
 test "skipping lands on the first start that gives the focus a width" (seed: u64) {
   has_limit = each(false, true)
-  keeps_required = each(false, true)
+  needs_required = each(false, true)
   var rng = random.new(seed)
   for _ in 0..10 {
     space = Space { width: 8 + rng.below(12), max_rows: 1 + rng.below(3), gap: rng.below(2) }
@@ -20,9 +20,9 @@ test "skipping lands on the first start that gives the focus a width" (seed: u64
     room = space.width - rng.below(5)
     field_width: Width? = if rng.below(2) == 0 { Size(rng.below(4)) } else { none }
     focus = Focus { index: rng.below(chips.size), width: rng.below(space.width) }
-    wanted = Offer { width: focus.width, keeps_required }
+    goal = Goal { focus, needs_required }
     scene = Scene { chips, space, field_width, room, counter_widths }
-    strip = Strip(scene, focus, keeps_required)
+    strip = Strip(scene, goal)
 
     // Going outwards from the focus, this is the last start that was seen to work.
     for direction in [-1, 1] {
@@ -30,7 +30,7 @@ test "skipping lands on the first start that gives the focus a width" (seed: u64
       while 0 <= start <= chips.size + 1 {
         expect strip.next_start(start) == nearest
         offer = scene.offer_from(start, focus.index)
-        if wanted.is_met_by(offer) { nearest = start }
+        if goal.is_met_by(offer) { nearest = start }
         start += direction
       }
     }
