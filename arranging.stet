@@ -9,6 +9,34 @@ type Tail { counter_width: Width?, field_width: Width? }
 // The focused chip, which isn't trimmed below this width.
 type Focus { index: Size, width: Width }
 
+// Lays out every chip with no counter, or returns none if they don't fit.
+fn show_all(
+  focus: Size?,
+  chips: [Chip],
+  order: KeepingOrder,
+  field_width: Width?,
+  space: Space,
+) -> Layout? {
+  proved require is_keeping_order(order, chips, space),
+    if focus is some(index) { index < chips.size }
+
+  claim every other: Layout {
+    if other.shows_all(chips) and other.fits(chips, space, field_width) { result is not none }
+  }
+
+  no_counter = Tail { counter_width: none, field_width }
+  prove every other: Layout {
+    if other.shows_all(chips) and other.fits(chips, space, field_width) {
+      Layout { ..other, hidden: [], counter: none }.makes_room(
+        chips, order, chips.size, no_counter, none, space,
+      )
+    }
+  }
+
+  least = focus.map(index => Focus.at_shortest(index, chips))
+  arrange_around(least, chips, order, chips.size, no_counter, space)
+}
+
 // As `arrange`, but the focused chip first takes all the width that it can.
 fn arrange_around(
   focus: Focus?,
@@ -188,6 +216,12 @@ fn has_room(
 
   items = items_to_wrap(chips, indexes, tail, focus, space) else return false
   rows.fits(items, space)
+}
+
+fn Focus.at_shortest(index: Size, chips: [Chip]) -> Focus {
+  proved require index < chips.size
+
+  Focus { index, width: chips[index].item().shortest }
 }
 
 // Returns the focus at the most width that its chip can have, with the others at their shortest.

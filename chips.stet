@@ -65,13 +65,7 @@ pub fn layout(
   focus: Size? = none,
   limit: Limit? = none,
 ) -> Layout fails TooNarrow {
-  // The most width that a chip could have if it showed alone. A single row has to hold the counter
-  // for all the other chips too, and the field.
-  spec room = if space.max_rows == 1 and chips.size > 1 {
-    room_left(measure_counter(chips.size - 1), field_width, space) - space.gap
-  } else {
-    Int(space.width)
-  }
+  spec room = room_alone(chips, space, measure_counter, field_width)
 
   claim terminates
   claim if succeeds {
@@ -216,73 +210,24 @@ pub fn layout(
 
   if field_width is some(width) and width > space.width { fail :for_field }
 
-  // The order makes no difference while nothing is hidden, so the counter isn't measured for it.
-  any_order = keeping_order(chips, space.width, start, space)
-  no_counter = Tail { counter_width: none, field_width }
-  prove every other: Layout {
-    if other.shows_all(chips) and other.fits(chips, space, field_width) {
-      Layout { ..other, hidden: [], counter: none }.makes_room(
-        chips, any_order, chips.size, no_counter, none, space,
-      )
-    }
-  }
+  // A focus that names no chip is ignored.
+  focused: Size? = if focus is some(index) and index < chips.size { index } else { none }
 
-  focused: Focus? = if focus is some(index) and index < chips.size {
-    Focus { index, width: 0 }
-  } else {
-    none
-  }
+  // Any order will do while nothing is hidden, so the counter isn't measured for this one.
+  var order = keeping_order(chips, space.width, start, space)
+  if show_all(focused, chips, order, field_width, space) is some(found) { return found }
 
-  if arrange_around(focused, chips, any_order, chips.size, no_counter, space) is some(found) {
-    return found
-  }
-
-  scene = Scene(chips, space, measure_counter, field_width, focused?.index, limit)
-  spec lone_width: Width = scene.counter_widths.first() else 0
-  view = if focused is some(named) {
-    scene.follow_focus(named.index, start)
+  scene = Scene(chips, space, measure_counter, field_width, focused, limit)
+  view = if focused is some(index) {
+    scene.follow_focus(index, start)
   } else {
     View { start, focus: none }
   }
 
-  order = if scene.room == any_order.room and view.start == any_order.start {
-    any_order
-  } else {
-    keeping_order(chips, scene.room, view.start, space)
+  // Sorting a long list is slow, so that order is kept unless the room or the start differs.
+  if order.room != scene.room or order.start != view.start {
+    order = keeping_order(chips, scene.room, view.start, space)
   }
 
-  prove every other: Layout {
-    if other.shows_one(chips, space, field_width)
-        and other.counter is some(counter)
-        and counter.slot.width >= lone_width {
-      any alone: Layout {
-        alone.start == view.start
-          and alone.shows_one_in_order(chips, room, lone_width, space, field_width)
-      }
-    }
-  } by {
-    first_shows_alone(other, chips, order, lone_width, space, field_width)
-  }
-
-  found = scene.hide_fewest(order, view.focus, limit, measure_counter) else fail :for_counter
-  prove if view.focus is some(best) { found.shows(best.index) }
-  prove every other: Layout {
-    if focus is some(index)
-        and index < chips.size
-        and other.is_possible(chips, room, space, measure_counter, field_width, limit)
-        and other.visible.size > 0 {
-      other.is_option(other.start, scene)
-    }
-  }
-
-  // A layout that shows no chip keeps the required ones only if there are none.
-  prove every other: Layout {
-    if other.accounts_for(chips) and other.keeps_required(chips) and other.visible.size == 0 {
-      found.keeps_required(chips)
-    }
-  } by {
-    prove every index in found.hidden { other.hidden.has(index) }
-  }
-
-  found
+  scene.hide_fewest(order, view.focus, limit, measure_counter) else fail :for_counter
 }

@@ -239,6 +239,21 @@ pub spec fn Layout.shows_one(self, chips: [Chip], space: Space, field_width: Wid
     and @fits(chips, space, field_width)
 }
 
+// The most width that a chip could have if it showed alone. A single row has to hold the counter
+// for all the other chips too, and the field.
+pub spec fn room_alone(
+  chips: [Chip],
+  space: Space,
+  measure_counter: fn(Size) -> Width,
+  field_width: Width?,
+) -> Int {
+  if space.max_rows == 1 and chips.size > 1 {
+    room_left(measure_counter(chips.size - 1), field_width, space) - space.gap
+  } else {
+    Int(space.width)
+  }
+}
+
 // Whether a counter of this width, and the field if there is one, fit in an empty row.
 pub spec fn tail_fits(counter_width: Int, field_width: Width?, space: Space) -> Bool {
   room_left(counter_width, field_width, space) >= 0

@@ -39,6 +39,7 @@ fn Scene.hide_fewest(
   measure_counter: fn(Size) -> Width,
 ) -> Layout? {
   proved require is_keeping_order(order, @chips, @space), is_focus(focus, @chips)
+  proved require order.room == room_alone(@chips, @space, measure_counter, @field_width)
   proved require if @field_width is some(width) { width <= @space.width }
   proved require every at, width in @counter_widths {
     width == measure_counter(@chips.size - 1 - at)
@@ -69,6 +70,29 @@ fn Scene.hide_fewest(
         and other.gives(focus) {
       result is some(found) and found.shows_as_much(other, @chips)
     }
+  }
+
+  // With no focus to widen, a chip shows if anyone could have shown one alone, in any order.
+  claim every other: Layout {
+    if focus is none
+        and other.shows_one(@chips, @space, @field_width)
+        and other.holds_count(measure_counter) {
+      result is some(found) and found.visible.size > 0
+    }
+  } by {
+    first_shows_alone(other, @chips, order, measure_counter(@chips.size - 1), @space, @field_width)
+  }
+
+  // A layout that shows no chip keeps the required ones only if there are none.
+  claim every other: Layout {
+    if result is some(found)
+        and other.accounts_for(@chips)
+        and other.keeps_required(@chips)
+        and other.visible.size == 0 {
+      found.keeps_required(@chips)
+    }
+  } by {
+    prove every index in 0..@chips.size { other.hidden.has(index) }
   }
 
   claim if result is none {

@@ -24,6 +24,18 @@ fn Scene.new(
 ) -> Scene {
   proved require chips.size > 0
 
+  claim result.room == room_alone(chips, space, measure_counter, field_width)
+
+  // With a focus, the counter is measured for every possible layout that shows a chip beside it.
+  claim every other: Layout {
+    if focus is not none
+        and other.is_possible(chips, result.room, space, measure_counter, field_width, limit)
+        and other.visible.size > 0
+        and other.counter is not none {
+      other.is_option(other.start, result)
+    }
+  }
+
   most_shown = if chips.size == 1 {
     0
   } else if focus is none {
