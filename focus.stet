@@ -152,7 +152,7 @@ fn Scene.offer_from(self, start: Size, index: Size) -> Offer? {
         and other.keeps_required(@chips) == (other.visible.size >= required_count)
     }
   } by {
-    shows_only_first(other, order, @chips, @space)
+    shows_first(other, order, @chips, @space)
     keeps_by_count(other, required_count, order, @chips, @space)
   }
 
@@ -200,7 +200,12 @@ fn Scene.most_width(self, index: Size, fewest: Size, order: KeepingOrder) -> Wid
     narrowest = counter_width
 
     tail = @tail(counter_width)
-    focus = Focus { index, width: most else 0 }
+    focus = if most is some(width) {
+      Focus { index, width }
+    } else {
+      Focus.at_shortest(index, @chips)
+    }
+
     if has_room(@chips, order, shown, tail, focus, @space) {
       widened = focus.widened(@chips, order, shown, tail, @space)
       proof room_has_option(shown, widened, order, self)

@@ -6,6 +6,13 @@ part of chips
 // a chip could have if it showed alone.
 type KeepingOrder { indexes: List<Size>, room: Int, start: Size }
 
+// Ranks are compared field by field, and the lowest is kept longest. A chip that no row can hold is
+// hidden before others of its kind, or all the chips that follow it would be hidden too. So is one
+// that needs more than the room.
+type Rank { is_optional: Bool, exceeds_row: Bool, exceeds_room: Bool }
+
+Rank is Ordered
+
 fn keeping_order(chips: [Chip], room: Int, start: Size, space: Space) -> KeepingOrder {
   claim result.room == room and result.start == start and is_keeping_order(result, chips, space)
 
@@ -22,11 +29,13 @@ fn keeping_order(chips: [Chip], room: Int, start: Size, space: Space) -> Keeping
   KeepingOrder { indexes, room, start }
 }
 
-// A chip that no row can hold is hidden before others of its kind, or all the chips that follow it
-// would be hidden too. So is one that needs more than the room. The lowest rank is kept longest.
-fn Chip.rank(self, room: Int, space: Space) -> (Bool, Bool, Bool) {
+fn Chip.rank(self, room: Int, space: Space) -> Rank {
   shortest = @item().shortest
-  (not @is_required, shortest > space.width, shortest > room)
+  Rank {
+    is_optional: not @is_required,
+    exceeds_row: shortest > space.width,
+    exceeds_room: shortest > room,
+  }
 }
 
 // Lays out as many chips as fit beside their counter, up to the limit, given that they don't all
@@ -132,7 +141,7 @@ fn Scene.hide_fewest(
           found.shows_as_much(other, @chips)
         }
       } by {
-        shows_as_much(found, other, order, @chips, @space)
+        shows_by_count(found, other, order, @chips, @space)
       }
 
       return found

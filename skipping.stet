@@ -50,7 +50,7 @@ fn Strip.new(scene: Scene, goal: Goal) -> Strip {
   }
 }
 
-fn Tier.new(scene: Scene, rank: (Bool, Bool, Bool), focus: Focus?) -> Tier {
+fn Tier.new(scene: Scene, rank: Rank, focus: Focus?) -> Tier {
   var members = List<Member>(), ahead: List<Span> = [0], all: List<Span> = [0]
   var ahead_span: Span = 0, all_span: Span = 0
   for index, chip in scene.chips {

@@ -23,12 +23,12 @@ spec fn Layout.follows(self, order: KeepingOrder, chips: [Chip], space: Space) -
   }
 }
 
-// A layout that hides in order shows the start of the keeping order.
+// A layout that hides in order shows the start of the keeping order, and nothing else.
 proof fn shows_first(layout: Layout, order: KeepingOrder, chips: [Chip], space: Space) {
   require is_keeping_order(order, chips, space)
   require layout.accounts_for(chips), layout.follows(order, chips, space)
 
-  claim every at in 0..layout.visible.size { layout.shows(order.indexes[at]) }
+  claim every at, index in order.indexes { layout.shows(index) == (at < layout.visible.size) }
 
   shown = layout.visible.map(placed => placed.index)
   prove every at in 0..layout.visible.size { layout.shows(order.indexes[at]) } by {
@@ -40,17 +40,7 @@ proof fn shows_first(layout: Layout, order: KeepingOrder, chips: [Chip], space: 
       pigeonhole(shown, index => index, order.indexes[..at])
     }
   }
-}
 
-// A layout that hides in order shows the start of the keeping order, and nothing else.
-proof fn shows_only_first(layout: Layout, order: KeepingOrder, chips: [Chip], space: Space) {
-  require is_keeping_order(order, chips, space), layout.start == order.start
-  require layout.accounts_for(chips), layout.hides_in_order(chips, order.room, space)
-
-  claim every at, index in order.indexes { layout.shows(index) == (at < layout.visible.size) }
-
-  shows_first(layout, order, chips, space)
-  shown = layout.visible.map(placed => placed.index)
   prove every at in layout.visible.size..chips.size { not layout.shows(order.indexes[at]) } by {
     if layout.shows(order.indexes[at]) {
       first = order.indexes[..layout.visible.size] + [order.indexes[at]]
@@ -67,7 +57,7 @@ spec fn Layout.shows_as_much(self, other: Layout, chips: [Chip]) -> Bool {
 
 // Of two layouts that hide in the same order, the one that shows more shows all that the other
 // does.
-proof fn shows_as_much(
+proof fn shows_by_count(
   layout: Layout,
   other: Layout,
   order: KeepingOrder,
@@ -83,8 +73,8 @@ proof fn shows_as_much(
 
   claim layout.shows_as_much(other, chips)
 
-  shows_only_first(layout, order, chips, space)
-  shows_only_first(other, order, chips, space)
+  shows_first(layout, order, chips, space)
+  shows_first(other, order, chips, space)
   prove every placed in other.visible { order.indexes.has(placed.index) }
   prove every index in layout.hidden { order.indexes.has(index) and not layout.shows(index) }
   prove every index in layout.hidden { other.hidden.has(index) }
@@ -105,7 +95,7 @@ proof fn keeps_by_count(
 
   claim layout.keeps_required(chips) == (layout.visible.size >= required_count)
 
-  shows_only_first(layout, order, chips, space)
+  shows_first(layout, order, chips, space)
   prove every index in layout.hidden { order.indexes.has(index) and not layout.shows(index) }
   if layout.visible.size < required_count {
     prove layout.hidden.has(order.indexes[layout.visible.size])
