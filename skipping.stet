@@ -10,19 +10,20 @@ part of chips
 // adds at most 2^57.
 type Span = i128 where 0 <= it <= 1 << 105
 
-// `ahead_count` is how many chips of lower ranks come before this one.
-type Member { index: Size, ahead_count: Size }
+// A chip of a tier. `lower_before` is how many chips of lower ranks come before it in the caller's
+// list.
+type Member { index: Size, lower_before: Size }
 
-// The chips of one rank. `ahead` has the running spans of the chips of lower ranks, starting from
-// 0, and `all` has those of both together. Each list is in the caller's order.
-type Tier { members: List<Member>, ahead: List<Span>, all: List<Span> }
-  where ahead.size > 0
-    and all.size == ahead.size + members.size
-    and every member in members { member.ahead_count < ahead.size }
+// The chips of one rank. `lower_spans` has the running spans of the chips of lower ranks, starting
+// from 0, and `all_spans` has those of both together. Each list is in the caller's order.
+type Tier { members: List<Member>, lower_spans: List<Span>, all_spans: List<Span> }
+  where lower_spans.size > 0
+    and all_spans.size == lower_spans.size + members.size
+    and every member in members { member.lower_before < lower_spans.size }
 
-// `tiers` has the focused chip at the goal's width, and `unwidened` has it at its
-// shortest. For each counter, `next_narrower` has the position of the next that's narrower, or else
-// the number of counters.
+// `tiers` has the focused chip at the goal's width, and `unwidened` has it at its shortest. For
+// each counter, `next_narrower` has the position of the next that's narrower, or else the number of
+// counters.
 type Strip {
   scene: read Scene,
   goal: Goal,
@@ -51,25 +52,25 @@ fn Strip.new(scene: Scene, goal: Goal) -> Strip {
 }
 
 fn Tier.new(scene: Scene, rank: Rank, focus: Focus?) -> Tier {
-  var members = List<Member>(), ahead: List<Span> = [0], all: List<Span> = [0]
-  var ahead_span: Span = 0, all_span: Span = 0
+  var members = List<Member>(), lower_spans: List<Span> = [0], all_spans: List<Span> = [0]
+  var lower_span: Span = 0, all_span: Span = 0
   for index, chip in scene.chips {
     // This is why the sums fit in a Span.
-    invariant ahead_span <= all_span <= i128(index) * (1 << 57)
+    invariant lower_span <= all_span <= i128(index) * (1 << 57)
 
     if chip.rank(scene.room, scene.space) > rank { continue }
     span = chip.item(least_width(focus, index)).shortest + scene.space.gap
     all_span += span
-    all.push(all_span)
+    all_spans.push(all_span)
     if chip.rank(scene.room, scene.space) == rank {
-      members.push(Member { index, ahead_count: ahead.size - 1 })
+      members.push(Member { index, lower_before: lower_spans.size - 1 })
     } else {
-      ahead_span += span
-      ahead.push(ahead_span)
+      lower_span += span
+      lower_spans.push(lower_span)
     }
   }
 
-  Tier { members, ahead, all }
+  Tier { members, lower_spans, all_spans }
 }
 
 fn next_narrower(widths: [Width]) -> List<Size> {
@@ -128,7 +129,7 @@ fn Strip.could_meet_goal(self, low: Size, high: Size) -> Bool {
   for tier in @tiers {
     if tier.find(@goal.focus.index) is some(at) {
       passed = tier.position(high)
-      fewest = tier.ahead_count()
+      fewest = tier.lower_count()
         + if passed <= at { at + 1 - passed } else { tier.members.size - at }
     }
   }
@@ -149,12 +150,15 @@ fn Strip.can_fit(self, fewest: Int, tiers: [Tier], window: Window) -> Bool {
   proved require fewest >= 1
 
   // More chips never leave more room, so only a narrower counter can help.
-  var at = fewest - 1, room = i128(@scene.space.width)
-  while at < @scene.counter_widths.size and room >= 0 {
+  var at = fewest - 1, width_left = i128(@scene.space.width)
+  while at < @scene.counter_widths.size and width_left >= 0 {
     decreases @scene.counter_widths.size - min(at, @scene.counter_widths.size)
 
-    if @scene.counter_widths[at] <= room { room = @counter_room(at + 1, tiers, window) }
-    if @scene.counter_widths[at] <= room { return true }
+    if @scene.counter_widths[at] <= width_left {
+      width_left = @width_for_counter(at + 1, tiers, window)
+    }
+
+    if @scene.counter_widths[at] <= width_left { return true }
     at = @next_narrower[at]
   }
 
@@ -163,26 +167,26 @@ fn Strip.can_fit(self, fewest: Int, tiers: [Tier], window: Window) -> Bool {
 
 // Returns the width that this many chips leave for the counter, which is negative if they don't
 // fit.
-fn Strip.counter_room(self, shown: Size, tiers: [Tier], window: Window) -> i128 {
+fn Strip.width_for_counter(self, shown: Size, tiers: [Tier], window: Window) -> i128 {
   tier =
-    tiers.first_where(tier => 0 < shown - tier.ahead_count() <= tier.members.size) else return -1
-  count = shown - tier.ahead_count()
+    tiers.first_where(tier => 0 < shown - tier.lower_count() <= tier.members.size) else return -1
+  count = shown - tier.lower_count()
   begin = min(tier.position(window.begins_as), tier.members.size - count)
   var end = (tier.position(window.ends_as) + count).clamp(begin, tier.members.size)
 
   // Only a window that reaches the focus is of any use.
   if tier.find(@goal.focus.index) is some(at) { end = max(end, at + 1) }
 
-  // Each row takes as many chips as keep its span within the limit.
-  limit = @scene.space.width + @scene.space.gap
-  visible_count = tier.ahead_count() + end - begin
+  // Each row takes as many chips as fit. Its span counts a gap for the last one too.
+  row_span = @scene.space.width + @scene.space.gap
+  visible_count = tier.lower_count() + end - begin
   total = tier.span(visible_count, begin, end)
   var done: i128 = 0, rows_left = @scene.space.max_rows - 1
-  while total - done > limit {
+  while total - done > row_span {
     decreases rows_left
 
     placed =
-      visible_count.partition_point(below => tier.span(below + 1, begin, end) - done <= limit)
+      visible_count.partition_point(below => tier.span(below + 1, begin, end) - done <= row_span)
     next = tier.span(placed, begin, end)
     if rows_left == 0 or next == done { return -1 }
     done = next
@@ -193,25 +197,35 @@ fn Strip.counter_room(self, shown: Size, tiers: [Tier], window: Window) -> i128 
   @scene.space.width - field_span(@scene.field_width, @scene.space) - used
 }
 
-// The span of the first `count` visible chips, when the members from `begin` up to `end` show.
+// The span of the first `count` visible chips, when the members from `begin` up to `end` show. In
+// the caller's order, the visible chips are lower ones, then that window's members with any lower
+// ones between them, and then the rest of the lower ones.
 fn Tier.span(self, count: Size, begin: Size, end: Size) -> i128 {
   proved require begin <= end <= @members.size,
     begin < @members.size,
-    count <= @ahead_count() + end - begin
+    count <= @lower_count() + end - begin
 
   claim -(1 << 107) <= result <= 1 << 107
 
-  // This many chips of lower ranks come before the window's first member, and before its last.
-  first = @members[begin].ahead_count
-  last = @members[max(begin, end - 1)].ahead_count
-  if count <= first { return @ahead[count] }
+  // This many lower chips come before the window's first member, and before its last.
+  before_first = @members[begin].lower_before
+  before_last = @members[max(begin, end - 1)].lower_before
+  window_size = end - begin
 
-  passed = i128(@all[first + begin]) - @ahead[first]
-  if count + begin <= last + end { return @all[count + begin] - passed }
-  @all[last + end] - passed + @ahead[count - (end - begin)] - @ahead[last]
+  // If the count ends before the window, it has only lower chips.
+  if count <= before_first { return @lower_spans[count] }
+
+  // If it ends in the window, it has every chip up to there, except the members before `begin`.
+  passed_span = i128(@all_spans[before_first + begin]) - @lower_spans[before_first]
+  if count <= before_last + window_size { return @all_spans[count + begin] - passed_span }
+
+  // Otherwise it has all of the window's members, and lower chips make up the rest.
+  window_span = i128(@all_spans[before_last + end]) - @lower_spans[before_last] - passed_span
+  window_span + @lower_spans[count - window_size]
 }
 
-fn Tier.ahead_count(self) -> Size { @ahead.size - 1 }
+// How many chips have a lower rank. If any member shows, they all do.
+fn Tier.lower_count(self) -> Size { @lower_spans.size - 1 }
 
 // How many members come before this index.
 fn Tier.position(self, index: Size) -> Size {
