@@ -24,6 +24,10 @@ fn show_all(
     if other.shows_all(chips) and other.fits(chips, space, field_width) { result is not none }
   }
 
+  claim if result is some(found) {
+    found.counter is none and every index in 0..chips.size { found.shows(index) }
+  }
+
   no_counter = Tail { counter_width: none, field_width }
   prove every other: Layout {
     if other.shows_all(chips) and other.fits(chips, space, field_width) {

@@ -217,7 +217,8 @@ pub fn layout(
   var order = keeping_order(chips, space.width, start, space)
   if show_all(focused, chips, order, field_width, space) is some(found) { return found }
 
-  scene = Scene(chips, space, measure_counter, field_width, focused, limit)
+  counter_widths = measure_in_advance(chips, space, measure_counter, focused, limit)
+  scene = Scene(chips, space, field_width, counter_widths)
   view = if focused is some(index) {
     scene.follow_focus(index, start)
   } else {
@@ -229,5 +230,17 @@ pub fn layout(
     order = keeping_order(chips, scene.room, view.start, space)
   }
 
-  scene.hide_fewest(order, view.focus, limit, measure_counter) else fail :for_counter
+  found = scene.hide_fewest(order, view.focus, limit, measure_counter) else fail :for_counter
+
+  // These join what `follow_focus` claims of the scene's layouts to the claims above.
+  prove if view.focus is some(wanted) { found.shows(wanted.index) }
+  prove every other: Layout {
+    if focused is not none
+        and other.is_possible(chips, room, space, measure_counter, field_width, limit)
+        and other.visible.size > 0 {
+      other.is_option(other.start, scene)
+    }
+  }
+
+  found
 }

@@ -102,6 +102,18 @@ fn Scene.follow_focus(self, index: Size, start: Size) -> View {
 fn Scene.start_for(self, goal: Goal, start: Size, best: Offer) -> Size? {
   proved require goal.focus.index < @chips.size, start != goal.focus.index
 
+  claim if result is some(moved) {
+    min(start, goal.focus.index) <= moved <= max(start, goal.focus.index)
+      and moved != start
+      and if moved == goal.focus.index {
+        goal.is_met_by(best)
+      } else {
+        goal.is_met_by(@offer_from(moved, goal.focus.index))
+      }
+  } else {
+    not goal.is_met_by(best)
+  }
+
   // Nothing is proved of the starts that a strip proposes, so each is checked before it's used.
   index = goal.focus.index
   strip = Strip(self, goal)

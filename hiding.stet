@@ -50,6 +50,7 @@ fn Scene.hide_fewest(
   proved require is_keeping_order(order, @chips, @space), is_focus(focus, @chips)
   proved require order.room == room_alone(@chips, @space, measure_counter, @field_width)
   proved require if @field_width is some(width) { width <= @space.width }
+  proved require @chips.size == 1 or not @counter_widths.is_empty()
   proved require every at, width in @counter_widths {
     width == measure_counter(@chips.size - 1 - at)
   }
@@ -88,11 +89,9 @@ fn Scene.hide_fewest(
         and other.holds_count(measure_counter) {
       result is some(found) and found.visible.size > 0
     }
-  } by {
-    first_shows_alone(other, @chips, order, measure_counter(@chips.size - 1), @space, @field_width)
   }
 
-  // A layout that shows no chip keeps the required ones only if there are none.
+  // If hiding every chip hides no required one, then neither does this, from any start.
   claim every other: Layout {
     if result is some(found)
         and other.accounts_for(@chips)
@@ -101,11 +100,25 @@ fn Scene.hide_fewest(
       found.keeps_required(@chips)
     }
   } by {
-    prove every index in 0..@chips.size { other.hidden.has(index) }
+    none_required(other, @chips)
   }
 
   claim if result is none {
     not tail_fits(measure_counter(@chips.size), @field_width, @space)
+  }
+
+  spec lone_width: Width = @counter_widths.first() else 0
+  prove every other: Layout {
+    if other.shows_one(@chips, @space, @field_width)
+        and other.counter is some(counter)
+        and counter.slot.width >= lone_width {
+      any alone: Layout {
+        alone.start == order.start
+          and alone.shows_one_in_order(@chips, order.room, lone_width, @space, @field_width)
+      }
+    }
+  } by {
+    first_shows_alone(other, @chips, order, lone_width, @space, @field_width)
   }
 
   // A larger number can have a narrower counter, so a binary search could miss the best layout.

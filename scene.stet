@@ -4,47 +4,11 @@ part of chips
 
 // `room` is the most width that a chip could have if it showed alone. `counter_widths` has the
 // counter's width when one chip shows, when two do, and so on, as far as it was measured.
-type Scene {
-  chips: [Chip],
-  space: Space,
-  field_width: Width?,
-  room: Int,
-  counter_widths: List<Width>,
-} where counter_widths.size < chips.size
+type Scene { chips: [Chip], space: Space, field_width: Width?, room: Int, counter_widths: [Width] }
+  claim @counter_widths.size < @chips.size
 
-// Measures the counter for one visible chip. Following a focus tries the same numbers of chips from
-// several starts, so then it's measured for every number that could show.
-fn Scene.new(
-  chips: [Chip],
-  space: Space,
-  measure_counter: fn(Size) -> Width,
-  field_width: Width?,
-  focus: Size?,
-  limit: Limit?,
-) -> Scene {
-  proved require chips.size > 0
-
-  claim result.room == room_alone(chips, space, measure_counter, field_width)
-
-  // With a focus, the counter is measured for every possible layout that shows a chip beside it.
-  claim every other: Layout {
-    if focus is not none
-        and other.is_possible(chips, result.room, space, measure_counter, field_width, limit)
-        and other.visible.size > 0
-        and other.counter is not none {
-      other.is_option(other.start, result)
-    }
-  }
-
-  most_shown = if chips.size == 1 {
-    0
-  } else if focus is none {
-    1
-  } else {
-    most_visible(chips, space).clamp(1, most_allowed(chips, limit))
-  }
-
-  counter_widths = List.filled_by(most_shown, at => measure_counter(chips.size - 1 - at))
+fn Scene.new(chips: [Chip], space: Space, field_width: Width?, counter_widths: [Width]) -> Scene {
+  proved require counter_widths.size < chips.size
 
   // In a single row, a chip has to fit beside the field and the counter for all the other chips.
   lone_room = if space.max_rows == 1 and counter_widths.first() is some(lone_width) {
@@ -54,6 +18,39 @@ fn Scene.new(
   }
 
   Scene { chips, space, field_width, room: lone_room, counter_widths }
+}
+
+// Returns the counter's widths for a scene. Its room depends on the one for a single visible chip.
+// Following a focus tries the same numbers of chips from several starts, so then the counter is
+// measured for every number that could show.
+fn measure_in_advance(
+  chips: [Chip],
+  space: Space,
+  measure_counter: fn(Size) -> Width,
+  focus: Size?,
+  limit: Limit?,
+) -> List<Width> {
+  claim every other: Layout {
+    every field_width: Width? {
+      if focus is not none
+          and other.accounts_for(chips)
+          and other.fits(chips, space, field_width)
+          and other.keeps_to(limit)
+          and other.counter is not none {
+        other.visible.size <= result.size
+      }
+    }
+  }
+
+  most_shown = if chips.size <= 1 {
+    0
+  } else if focus is none {
+    1
+  } else {
+    most_visible(chips, space).clamp(1, most_allowed(chips, limit))
+  }
+
+  List.filled_by(most_shown, at => measure_counter(chips.size - 1 - at))
 }
 
 fn Scene.tail(self, counter_width: Width?) -> Tail {
