@@ -242,7 +242,6 @@ proof fn fairer_or_spares(
 
   claim other.is_fairer_than(layout) or layout.spares(chips, floor)
 
-  shows_the_rest(layout, other, chips)
   same_indexes(
     other.visible.map(placed => placed.index),
     layout.visible.map(placed => placed.index),

@@ -107,8 +107,6 @@ proof fn none_required(layout: Layout, chips: [Chip]) {
   require layout.accounts_for(chips), layout.keeps_required(chips), layout.visible.size == 0
 
   claim every chip in chips { not chip.is_required }
-
-  prove every index in 0..chips.size { layout.hidden.has(index) }
 }
 
 spec fn Layout.shows_one_in_order(
