@@ -1,17 +1,22 @@
 # chips
-Fits chips (the small labels in a recipient field or a filter bar) into a limited number of rows,
-with a counter for those that are hidden and room for a typing field. You measure and draw, and it
-says where everything goes.
+This package fits chips, which are the small labels in a recipient field or a filter bar, into a
+limited number of rows. It trims the longest chips before it hides any, and it leaves room for a
+counter of the hidden ones and for a typing field. You do the measuring and the drawing, and it says
+where everything goes.
 
     ┌────────────────────────────────┐    ┌───────────────────────┐
     │[Ada Lovela…] [Bo] [Maximilian…]│    │[Ada Lo…] [Bo] [Maxim…]│
     │[Grace H…] [Li Na] [Legal] _____│    │[Legal] +2 more _______│
     └────────────────────────────────┘    └───────────────────────┘
 
-Those come from demo/main.stet, a whole program to start from. `stet run demo/main.stet` runs it.
+Those pictures come from demo/main.stet, which is a whole program that you can start from. To see
+them, run `stet run demo/main.stet` in this folder.
 
 ## Using it
-Add the package to your project with `stet add PATH_TO_THIS_FOLDER ui/chips`.
+Only Stet programs can import the package, since it exports nothing to other languages. Add it to
+your project with `stet add PATH_TO_THIS_FOLDER ui/chips`, and then call `chips.layout`, which is
+its one function. Each example here is a whole program, followed by what it prints. To try one, save
+it as your project's src/main.stet and run `stet run src/main.stet`.
 
 ```stet
 import ui/chips { Chip, Space }
@@ -172,21 +177,31 @@ The call fails with `TooNarrow.for_field` if the field is wider than a row, and 
 `TooNarrow.for_counter` if the counter can't fit however many chips are hidden in that order, with
 no more than your limit left.
 
-The counter is measured at most once for each number, and not at all if every chip fits. Laying out
-200,000 chips takes 30 to 230 ms (test/large.stet). Trimming makes a pass over the visible chips for
-each width that they end up at, so it slows down if thousands of rows are trimmed in a fine unit. In
-64ths of a pixel, 300 trimmed rows took 30 ms, 3,000 took 2 s and 30,000 took 32 s.
+The counter is measured at most once for each number, and not at all if every chip fits. With a
+focus, it's measured for every number that it could show if each chip were as narrow as the
+narrowest, apart from those that your limit rules out.
 
-With 200,000 chips in three rows, a jump of the focus from one end to the other takes 20 to 40 ms,
-or about 230 ms if each start on the way has to be tried. It took up to 750 ms in rows that held
-more than 10,000 chips. With a focus, the counter is measured for every number that it could show if
-each chip were as narrow as the narrowest, apart from those that your limit rules out. With a limit
-of 5, the jump takes 10 to 70 ms, or about 140 ms if each start has to be tried.
+## How long it takes
+The times here are examples from one machine, and not bounds. Laying out twenty chips took a few
+microseconds. With 200,000 chips in three rows, a layout took about 30 ms, and so did a jump of the
+focus from one end to the other.
+
+Three kinds of input are slow. Each of these examples has 200,000 chips.
+- **Trimming thousands of visible chips in a fine unit is slow, even in one row.** It makes a pass
+  over them for each width that they end up at. A row that held 20,000 took about 0.1 s in whole
+  pixels, and 8 s in 64ths of a pixel.
+- **A focus among very many chips that can shrink to nothing is slow.** Nearly any number of them
+  could show, so the counter is measured for all those numbers. In three rows with no gap, in 64ths
+  of a pixel, one such call took 5 s.
+- **Trying every start across hundreds of rows is slow.** The search usually skips most starts, but
+  it can't where the chips only just fail to fit from each. That took about 0.15 s in three rows,
+  and 11 s in 300.
 
 ## What's proved
-These are the claims on `layout` in chips.stet and proved.stet. They hold for all chips and spaces,
-with any start, focus and limit, and for any counter whose width depends only on its number. They
-assume that std does what it says.
+The compiler proves these rules when you run `stet prove --thorough`. They're the claims on `layout`
+in chips.stet and proved.stet. They hold for all chips and spaces, with any start, focus and limit,
+and for any counter whose width depends only on its number. They assume that Stet's standard library
+does what it says.
 
 Several rules compare the answer with other possible layouts, or say what "could" show. A layout
 with more chips beside the counter than your limit doesn't count as possible.
@@ -245,8 +260,9 @@ The focused chip takes its width first. These rules say how the others share wha
 - The call ends and doesn't panic, provided that the same is true of your function.
 
 ## What's only tested
-These are checked on random cases of up to twelve chips, with a slow model that works out every slot
-(tests/model.tests). With no start or focus, so is every mix of three from a small set.
+These rules aren't proved. `stet test --thorough --scripts` checks them on random cases of up to
+twelve chips, against a slow model in tests/model.tests that works out every slot. With no start or
+focus, it also tries every mix of three chips from a small set.
 - A start that moves stops at the first position that gives the focused chip its best width, and
   that shows every required chip if your start did.
 - The start stays short of the best width only if there's no such position, and the focused chip
@@ -263,5 +279,21 @@ These are checked on random cases of up to twelve chips, with a slow model that 
 - The counter is measured once at most for each number, only for numbers from 1 to the number of
   chips, never for one that the limit rules out, and not at all if every chip fits.
 
-test/large.stet lays out 200,000 chips, and checks how many show, or where a jump of the focus
-leaves the start. The times above were measured by hand.
+The same command runs the worked examples in chips.tests, and test/large.stet. That lays out 200,000
+chips, and checks how many show, the counter's number and where the start ends up. No test checks
+how long a call takes.
+
+## Reading the code
+Begin with `layout` in chips.stet, whose body is an outline of the rest.
+
+| File | What it does |
+|-|-|
+| chips.stet | It has the public types, and `layout` with its claims. |
+| definitions.stet | It defines the terms that those claims use. |
+| scene.stet | It measures counters in advance, and gathers what the search works with. |
+| focus.stet | It finds the focused chip's width, and the start that allows it. |
+| skipping.stet | It skips the starts that can't give that width. |
+| hiding.stet | It orders the chips for hiding, and finds how few have to go. |
+| arranging.stet | It lays out a given number of chips, with the counter and the field. |
+| rows.stet | It wraps items into rows, and trims them. |
+| proved.stet | It has the claims that compare two calls. Helpers for the proofs are in proofs/. |
